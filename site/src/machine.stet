@@ -1,0 +1,130 @@
+// A train that has been set out on the bench, and has passed inspection.
+import ./parts { Pair, Point, Wheel }
+import ./ratio { Ratio }
+import ./train { Stage }
+
+// `misfit` is a stage whose gears don't reach each other, or whose pulleys rub.
+pub type Fault = misfit | jam | overlap
+
+pub type Machine { pub readonly stages: List<Stage>, pub readonly pairs: List<Pair> }
+  claim @stages.size > 0 and @pairs.size == @stages.size
+  // The wheels on the bench are those of the train, and turn at its speeds.
+  claim every i, pair in @pairs { builds(pair, @stages[i], i, train.speeds(@stages)) }
+  claim every pair in @pairs { is_fitted(pair) }
+  claim every a in wheels_of(@pairs) {
+    every b in wheels_of(@pairs) { not jams(a, b) and not overlaps(a, b) }
+  }
+  claim every pair in @pairs { has_room(pair, @pairs) }
+
+spec fn builds(pair: Pair, stage: Stage, index: Int, speeds: [Ratio]) -> Bool {
+  pair.link == stage.link
+    and pair.driver.axle == index
+    and pair.driven.axle == index + 1
+    and pair.driver.teeth == stage.driver
+    and pair.driven.teeth == stage.driven
+    and pair.driver.speed == speeds[index]
+    and pair.driven.speed == speeds[index + 1]
+}
+
+// Puts the train's wheels on axles at the given points, or fails with a Fault.
+pub fn Machine.assemble(stages: [Stage], axles: [Point]) -> Machine {
+  require stages.size > 0 and axles.size == stages.size + 1
+  claim if succeeds { result.stages == stages }
+
+  pairs = set_out(stages, axles)
+  wheels = wheels_of(pairs)
+  if not pairs.all(is_fitted) { fail Fault.misfit }
+  if wheels.any(a => wheels.any(b => jams(a, b))) { fail Fault.jam }
+  if wheels.any(a => wheels.any(b => overlaps(a, b))) { fail Fault.overlap }
+  if not pairs.all(pair => has_room(pair, pairs)) { fail Fault.overlap }
+  Machine { stages, pairs }
+}
+
+// Every wheel, from the crank's to the last. An idler is in two stages, and so is listed twice.
+pub fn wheels_of(pairs: [Pair]) -> List<Wheel> {
+  pairs.flat_map(pair => [pair.driver, pair.driven])
+}
+
+fn set_out(stages: [Stage], axles: [Point]) -> List<Pair> {
+  require axles.size == stages.size + 1
+  claim result.size == stages.size
+  claim every i, pair in result { builds(pair, stages[i], i, train.speeds(stages)) }
+
+  speeds = train.speeds(stages)
+  var pairs = List<Pair>(), level = 0
+  for i, stage in stages {
+    level += climb(stages, i)
+    is_gear = stage.link == :mesh
+    driver = Wheel {
+      axle: i,
+      center: axles[i],
+      level,
+      teeth: stage.driver,
+      is_gear,
+      speed: speeds[i],
+    }
+
+    driven = Wheel {
+      ..driver,
+      axle: i + 1,
+      center: axles[i + 1],
+      teeth: stage.driven,
+      speed: speeds[i + 1],
+    }
+
+    pairs.push(Pair { link: stage.link, driver, driven })
+  }
+
+  pairs
+}
+
+// How many levels a stage is above the one before it. On a shared axle the smaller wheel goes on
+// top, so that both can be seen.
+fn climb(stages: [Stage], index: Int) -> Int {
+  if index == 0 or train.follows_idler(stages, index) { return 0 }
+  if stages[index].driver < stages[index - 1].driven { 1 } else { -1 }
+}
+
+fn is_fitted(pair: Pair) -> Bool {
+  if pair.link == :mesh { return pair.driver.engages(pair.driven) }
+  pair.driver.disc().is_clear_of(pair.driven.disc())
+}
+
+// Two wheels on one level have to stand clear of each other, or else mesh and turn together.
+fn jams(a: Wheel, b: Wheel) -> Bool {
+  if a == b or a.level != b.level or a.disc().is_clear_of(b.disc()) { return false }
+  not (a.engages(b) and a.rolls_with(b))
+}
+
+// A wheel is only meant to lie over another of its own axle or of the next one along, and even then
+// it mustn't reach that axle.
+fn overlaps(a: Wheel, b: Wheel) -> Bool {
+  if a.axle == b.axle or a.disc().is_clear_of(b.disc()) { return false }
+  (a.axle - b.axle).abs() > 1 or not a.disc().is_clear_of(b.hub())
+}
+
+// A belt has to keep clear of every wheel but those on its own two axles, and of every belt but
+// those that share one of them.
+fn has_room(belt: Pair, pairs: [Pair]) -> Bool {
+  if belt.link == :mesh { return true }
+  (first, second) = (belt.driver.axle, belt.driven.axle)
+  wheels = wheels_of(pairs).filter(wheel => wheel.axle < first or wheel.axle > second)
+  belts = pairs.filter(pair => pair.link != :mesh and pair.driver.axle > second)
+  obstacles = wheels.map(wheel => wheel.disc()) + belts.flat_map(other => other.sweep())
+  belt.sweep().all(disc => obstacles.all(obstacle => disc.is_clear_of(obstacle)))
+}
+
+// The harm that the inspection is there to prevent, in terms of the wheels alone. Wherever the
+// teeth of two wheels can reach each other, they're of one size and move at one speed.
+pub proof fn teeth_never_clash(machine: Machine, a: Wheel, b: Wheel) {
+  require wheels_of(machine.pairs).has(a) and wheels_of(machine.pairs).has(b)
+  require a != b and a.level == b.level
+
+  spec reach = a.radius() + b.radius() + 2 * parts.tooth_height
+
+  require a.center.distance_squared(b.center) <= reach * reach
+
+  claim a.radius() * b.teeth == b.radius() * a.teeth
+  claim a.center.distance_squared(b.center) == (a.radius() + b.radius()) * (a.radius() + b.radius())
+  claim a.speed.top * a.radius() * b.speed.bottom + b.speed.top * b.radius() * a.speed.bottom == 0
+}

@@ -40,10 +40,18 @@ pub fn Machine.assemble(stages: [Stage], axles: [Point]) -> Machine {
   Machine { stages, pairs }
 }
 
-// Every wheel, from the crank's to the last. An idler is in two stages, and so is listed twice.
-pub fn wheels_of(pairs: [Pair]) -> List<Wheel> {
-  pairs.flat_map(pair => [pair.driver, pair.driven])
+// Every wheel once, from the crank's to the last.
+pub fn Machine.wheels(self) -> List<Wheel> {
+  var wheels = List<Wheel>()
+  for wheel in wheels_of(@pairs) {
+    if not wheels.has(wheel) { wheels.push(wheel) }
+  }
+
+  wheels
 }
+
+// An idler is in two stages, and so is listed twice.
+fn wheels_of(pairs: [Pair]) -> List<Wheel> { pairs.flat_map(pair => [pair.driver, pair.driven]) }
 
 fn set_out(stages: [Stage], axles: [Point]) -> List<Pair> {
   require axles.size == stages.size + 1

@@ -1,0 +1,22 @@
+test "a seed always gives the same puzzle, and another seed gives another" {
+  expect generate(7, :masterpiece) == generate(7, :masterpiece)
+  expect generate(7, :masterpiece) != generate(8, :masterpiece)
+}
+
+test "each puzzle follows one of its lesson's plans" (seed: u16, lesson: Lesson) {
+  found = generate(seed, lesson)
+  stages = found.machine.stages
+  pieces = List.filled_by(stages.size, i => match stages[i].link {
+    :mesh => if train.follows_idler(stages, i) { Piece.idler } else { Piece.gears }
+    :open_belt => Piece.belt
+    :crossed_belt => Piece.crossed
+  })
+
+  expect found.question == lesson.question and lesson.plans().has(pieces)
+}
+
+test "the later travels go both ways" {
+  lesson = each(Lesson.crossed_belt, Lesson.belt_and_gears, Lesson.long_train, Lesson.masterpiece)
+  answers = List.filled_by(12, seed => generate(seed, lesson).answer())
+  expect answers.any(answer => answer.top > 0) and answers.any(answer => answer.top < 0)
+}

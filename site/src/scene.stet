@@ -36,6 +36,10 @@ pub data DrawnStage {
   belt: BeltOutline?,
 }
 
+pub fn DrawnStage.wheels(self) -> List<DrawnWheel> {
+  if @has_own_driver { [@driver, @driven] } else { [@driven] }
+}
+
 // `unit` is about a hundredth of the frame's width, and sets the size of what's written in chalk.
 pub data Scene { stages: List<DrawnStage>, frame: Frame, unit: F64 }
 

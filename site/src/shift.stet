@@ -1,0 +1,60 @@
+// One game: a round of each lesson, in order.
+import ./blame { Suspect }
+import ./generator
+import ./lessons { Lesson }
+import ./puzzle { Puzzle }
+import ./ratio { Ratio }
+import ./scoring { Grade, full_marks }
+
+pub const last_bench = 9999
+
+// A bench's number settles all of its machines, so a friend can be sent the same ones.
+pub type BenchNumber = Int where 1 <= it <= last_bench
+
+pub const round_count = Lesson.all.size
+pub const best_total = round_count * full_marks
+
+pub data Round { lesson: Lesson, puzzle: Puzzle }
+
+pub fn Round.number(self) -> Int { Int(@lesson) + 1 }
+
+// The guess is none if the time ran out before one was made.
+pub data Attempt { round: Round, guess: Ratio? }
+
+pub fn Attempt.answer(self) -> Ratio { @round.puzzle.answer() }
+pub fn Attempt.grade(self) -> Grade { scoring.grade(@guess, @answer()) }
+
+pub fn Attempt.points(self) -> Int {
+  guess = @guess else return 0
+  scoring.points(guess, @answer())
+}
+
+pub fn Attempt.suspects(self) -> List<Suspect> {
+  guess = @guess else return []
+  blame.suspects(@round.puzzle.question, @round.puzzle.machine.stages, guess)
+}
+
+pub type Shift {
+  pub readonly bench: BenchNumber,
+  pub readonly is_timed: Bool,
+  pub readonly attempts: List<Attempt> = [],
+}
+  claim @attempts.size <= round_count
+
+pub fn Shift.new(bench: BenchNumber, is_timed: Bool) -> Shift { Shift { bench, is_timed } }
+
+pub fn Shift.is_over(self) -> Bool { @attempts.size == round_count }
+pub fn Shift.total(self) -> Int { @attempts.sum(attempt => attempt.points()) }
+
+pub fn Shift.next_round(self) -> Round? {
+  lesson = try Lesson.all.get(@attempts.size)
+  Round { lesson, puzzle: generator.generate(@bench, lesson) }
+}
+
+// Only the next round's attempt is taken, so a guess can't be changed once the answer is known.
+pub fn Shift.record(edit self, attempt: Attempt) {
+  spec is_due = Int(attempt.round.lesson) == old @attempts.size
+  claim if is_due { @attempts == old @attempts + [attempt] } else { identical(self, old self) }
+
+  if Int(attempt.round.lesson) == @attempts.size { @attempts.push(attempt) }
+}

@@ -64,6 +64,7 @@ h1 {
   grid-template-columns: minmax(0, 1fr) clamp(20rem, 29vw, 26rem);
   grid-template-rows: minmax(0, 1fr);
   gap: 1.4rem;
+  outline: none;
 }
 
 /* The slate that the machine is mounted on. */
@@ -101,6 +102,9 @@ h1 {
   user-select: none;
 }
 
+.bench.windable { cursor: grab; touch-action: none; }
+.bench.windable:active { cursor: grabbing; }
+
 /* The paper job ticket beside it. */
 .ticket {
   display: flex;
@@ -115,8 +119,56 @@ h1 {
   line-height: 1.4;
 }
 
-.ticket :is(h2, p) { margin: 0; }
+/* The rule has no weight of its own, so that any class can put a margin back. */
+:where(.ticket) :where(h2, h3, p, ol, ul, dl, dd, hgroup, fieldset) { margin: 0; }
+.ticket > * { flex-shrink: 0; }
 .ticket h2 { font-size: 1.6rem; font-weight: 600; line-height: 1.15; }
+
+.ticket button { min-height: 2.7rem; font-size: 1.05rem; }
+
+.eyebrow {
+  color: var(--faded-ink);
+  font-size: 0.78rem;
+  letter-spacing: 0.12em;
+  text-transform: uppercase;
+}
+
+.actions { display: grid; gap: 0.5rem; }
+
+/* The look fills a slider up to its thumb, which would mislead on one that starts in the middle. */
+.ticket input[type="range"] {
+  width: 100%;
+  height: 1.9rem;
+  margin: 0;
+  padding: 0;
+  border: 0;
+  appearance: none;
+  background: linear-gradient(var(--faded-ink) 0 0) center / 100% 3px no-repeat;
+  cursor: pointer;
+}
+
+.ticket input[type="range"]::-webkit-slider-runnable-track { height: auto; background: none; }
+.ticket input[type="range"]::-moz-range-track { background: none; }
+.ticket input[type="range"]::-moz-range-progress { background: none; }
+
+.ticket input[type="range"]::-webkit-slider-thumb {
+  margin: 0;
+  border: 0;
+  box-shadow: none;
+  width: 1.25rem;
+  height: 1.25rem;
+  border-radius: 50%;
+  appearance: none;
+  background: var(--thumb-color, var(--blue-ink));
+}
+
+.ticket input[type="range"]::-moz-range-thumb {
+  width: 1.25rem;
+  height: 1.25rem;
+  border: 0;
+  border-radius: 50%;
+  background: var(--thumb-color, var(--blue-ink));
+}
 
 @media (max-width: 52rem) and (orientation: portrait) {
   .workshop { height: auto; gap: 0.5rem; padding: 0.5rem 0.5rem 1rem; }

@@ -1,3 +1,5 @@
+import ./asking { Asking }
+import ./game
 import ./welcome { Welcome }
 
 view Page() {
@@ -5,6 +7,10 @@ view Page() {
     <header>
       <h1>"Where the Chalk Marks Meet"</h1>
     </header>
-    <main><Welcome/></main>
+    match game.screen {
+      :welcome => <Welcome/>
+      :asking(round) => <Asking key={round.lesson} round={round} on.answer={game.answer(value)}/>
+      :revealing(attempt) => <main><p class="verdict">{attempt.grade().title}</p></main>
+    }
   </div>
 }

@@ -39,6 +39,12 @@ pub fn Frame.at_least(self, width: F64, height: F64) -> Frame {
   Frame { corner: @middle() - size / 2.0, width: size.x, height: size.y }
 }
 
+// The spot under a pixel, when the frame is drawn as large as will fit in the middle of a box.
+pub fn Frame.spot_at(self, pixel: Spot, box: Spot) -> Spot {
+  scale = min(box.x / @width, box.y / @height)
+  @middle() + (pixel - box / 2.0) / scale
+}
+
 pub fn Frame.view_box(self) -> Text { "{@corner.svg()} {@width.to_fixed(2)} {@height.to_fixed(2)}" }
 
 test "angles run clockwise from the top" {
@@ -52,4 +58,10 @@ test "a frame holds its circles, and grows about its middle" {
   ])
   expect frame.view_box() == "-10.00 -10.00 60.00 45.00"
   expect frame.at_least(80.0, 20.0).view_box() == "-20.00 -10.00 80.00 45.00"
+}
+
+test "a pixel is found in a box of another shape" {
+  frame = Frame { corner: Spot { x: -10.0, y: 0.0 }, width: 100.0, height: 50.0 }
+  expect frame.spot_at(Spot { x: 0.0, y: 100.0 }, Spot { x: 200.0, y: 300.0 }) == Spot { x: -10.0 }
+  expect frame.spot_at(Spot { x: 400.0 }, Spot { x: 600.0, y: 100.0 }) == Spot { x: 90.0 }
 }

@@ -51,7 +51,9 @@ pub fn Scene.of(puzzle: Puzzle) -> Scene {
 
   // The crank's arrow and the dial round the last wheel need room too.
   crank_room = stages[0].driver.circle(10.0 * unit)
-  dial_room = stages[stages.size - 1].driven.circle(13.0 * unit)
+  dial_room = stages[stages.size - 1].driven.circle(
+    if puzzle.question == :travel { 15.0 * unit } else { 0.0 }
+  )
   padded = circles.map(it => Circle { ..it, radius: it.radius + 5.0 * unit })
   frame = Frame.around(padded + [crank_room, dial_room])
   Scene { stages, frame: frame.at_least(1.3 * frame.height, frame.width / 1.5), unit }
@@ -59,6 +61,11 @@ pub fn Scene.of(puzzle: Puzzle) -> Scene {
 
 pub fn Scene.first_wheel(self) -> DrawnWheel { @stages[0].driver }
 pub fn Scene.last_wheel(self) -> DrawnWheel { @stages[@stages.size - 1].driven }
+
+// Where the crank's arrow goes: above its wheel or below, whichever is away from the next axle.
+pub fn Scene.crank_side(self) -> F64 {
+  if @stages[0].driven.center.y < @first_wheel().center.y { 0.57 } else { -0.07 }
+}
 
 // Each wheel is set to suit the one that it drives, so this works back from the chalked tooth.
 fn draw_stages(puzzle: Puzzle) -> List<DrawnStage> {

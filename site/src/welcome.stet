@@ -1,5 +1,6 @@
 // The first screen, where a machine idles beside the rules of the game.
 import ./bench { Bench }
+import ./game
 import ./generator
 import ./scene { Scene }
 
@@ -19,17 +20,24 @@ pub view Welcome() {
     }
   }
 
-  <div class="slate">
-    <Bench
-      scene={@showpiece}
-      turns={@turns}
-      aria-label="A train of gears and belts, turning slowly"
-    ></Bench>
-  </div>
-  <section class="ticket">
-    <h2>"One turn of the crank. Where does the chalk go?"</h2>
-    <p>
-      "There's no time to count the teeth. Size up the wheels, mind the crossed belts, and make your guess. Then the machine runs, and shows where you may have gone astray."
-    </p>
-  </section>
+  <main>
+    <div class="slate">
+      <Bench
+        scene={@showpiece}
+        turns={@turns}
+        aria-label="A train of gears and belts, turning slowly"
+      ></Bench>
+    </div>
+    <section class="ticket">
+      <h2>"One turn of the crank. Where does the chalk go?"</h2>
+      <p>
+        "There's no time to count the teeth. Size up the wheels, mind the crossed belts, and make your guess. Then the machine runs, and shows where you may have gone astray."
+      </p>
+      <div class="actions">
+        <button class="primary" autofocus on.click={game.start(is_timed: true)}>
+          "Start a shift"
+        </button>
+      </div>
+    </section>
+  </main>
 }

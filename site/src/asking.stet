@@ -1,0 +1,110 @@
+// A round's question. The machine stands still while the player makes a guess.
+import ./bench { Bench }
+import ./chalk { CrankArrow, DialFace, GuessTrail }
+import ./entry { dial_end, notches_per_turn }
+import ./plane { Spot }
+import ./puzzle { most_travel }
+import ./ratio { Ratio }
+import ./scene { Scene }
+import ./shift { Round, round_count }
+import ./wording
+
+pub view Asking(round: Round, on.answer: Ratio?) {
+  var notches = 0
+  live question = round.puzzle.question
+  live scene = Scene.of(round.puzzle)
+  live guess = entry.guess_of(@question, @notches)
+  live readout = @guess.map(it => wording.amount(@question, it)) else "No guess yet"
+
+  fn submit() {
+    if @guess is not none { on.answer(@guess) }
+  }
+
+  fn press(event: KeyEvent) {
+    if event.alt or event.ctrl or event.meta { return }
+    if event.key == "Enter" {
+      submit()
+    } else {
+      @notches = entry.nudge(@question, @notches, event.key) else return
+    }
+
+    event.prevent_default()
+  }
+
+  <main tabindex="-1" autofocus on.keydown={press(event)}>
+    <div class="slate">
+      <WindingBench scene={@scene} notches={edit @notches}/>
+    </div>
+    <section class="ticket">
+      <hgroup>
+        <p class="eyebrow">"Round {round.number()} of {round_count}"</p>
+        <h2>{round.lesson.title}</h2>
+      </hgroup>
+      <p class="prompt">{wording.prompt(@question)}</p>
+      <output class="readout" class.blank={@guess is none}>{@readout}</output>
+      <TravelSlider notches={edit @notches} readout={@readout}/>
+      <button class="primary" disabled={@guess is none} on.click={submit()}>
+        "Turn the crank"
+      </button>
+      <p class="tip">{round.lesson.tip}</p>
+    </section>
+  </main>
+}
+
+// A press or a drag anywhere on the slate winds the dial toward the pointer.
+view WindingBench(scene: Scene, edit notches: Int) {
+  var holder: Int? = none
+
+  fn follow(event: PointerEvent) {
+    spot =
+      scene.frame.spot_at(Spot { x: event.x, y: event.y }, Spot { x: event.width, y: event.height })
+    from_axle = spot - scene.last_wheel().center
+
+    // Right on the axle, the least tremor would spin the dial.
+    if from_axle.length() > 2.0 * scene.unit { @notches = entry.wind(@notches, from_axle.angle()) }
+  }
+
+  fn take_hold(event: PointerEvent) {
+    if event.button != 0 { return }
+    @holder = event.id
+    follow(event)
+  }
+
+  <Bench
+    scene={scene}
+    turns={0.0}
+    class="windable"
+    aria-label="The machine, standing still"
+    on.pointerdown={take_hold(event)}
+    on.pointermove={if @holder == event.id { follow(event) }}
+    on.pointerup={if @holder == event.id { @holder = none }}
+    on.pointercancel={if @holder == event.id { @holder = none }}
+  >
+    <CrankArrow scene={scene}/>
+    <DialFace scene={scene}/>
+    <GuessTrail scene={scene} turns={F64(@notches) / F64(notches_per_turn)} has_handle={true}/>
+  </Bench>
+}
+
+view TravelSlider(edit notches: Int, readout: Text) {
+  <div class="travel-slider">
+    <input
+      type="range"
+      aria-label="Your guess"
+      aria-valuetext={readout}
+      min={-dial_end}
+      max={dial_end}
+      value={edit @notches}
+    />
+    <div class="scale" aria-hidden="true">
+      for turns in -most_travel..=most_travel {
+        <span>
+          if turns == 0 { "0" } else { "{turns.abs()}{wording.arrow(Ratio(turns))}" }
+        </span>
+      }
+    </div>
+    <p class="hint">
+      "Drag the blue chalk round the last wheel, or use the slider or the arrow keys."
+    </p>
+  </div>
+}

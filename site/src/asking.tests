@@ -1,0 +1,48 @@
+import test_tabs { BrowserTab, css }
+import ./generator
+import ./helpers { start_shift, text_of }
+import ./plane
+
+with test_tabs
+
+test "the crank can't be turned until there's a guess" {
+  tab = start_shift()
+  expect text_of(tab, ".eyebrow") == "Round 1 of 10" and text_of(tab, ".readout") == "No guess yet"
+  expect tab.is_disabled("Turn the crank")
+  tab.press("enter")
+  expect text_of(tab, ".readout") == "No guess yet"
+  tab.type("Your guess", "-67")
+  expect text_of(tab, ".readout") == "0.67 turns counterclockwise"
+  expect tab.attribute(css(".guess-trail .pointer"), "transform") == "rotate(-241.20)"
+  tab.click("Turn the crank")
+  expect tab.count(css(".readout")) == 0
+}
+
+test "the arrow keys wind the dial, once a press even when the slider has the focus" {
+  tab = start_shift()
+  for key in ["up", "up", "right"] { tab.press(key) }
+  expect text_of(tab, ".readout") == "0.52 turns clockwise"
+  tab.press_in("Your guess", "down")
+  tab.press("left")
+  expect text_of(tab, ".readout") == "0.25 turns clockwise" and tab.value("Your guess") == "25"
+}
+
+// Points at an hour of the clock, a little way out from the last axle.
+fn point_at_hour(tab: BrowserTab, hour: Int) {
+  axle = Scene.of(generator.generate(42, :two_wheels)).last_wheel().center
+  spot = axle + plane.polar(20.0, F64(hour) / 12.0)
+  tab.point_at(css(".bench"), spot.x, spot.y)
+}
+
+test "dragging round the last wheel winds on whole turns, until the pointer is let go" {
+  tab = start_shift()
+  tab.resize(each(1400, 390), 800)
+  point_at_hour(tab, 9)
+  expect text_of(tab, ".readout") == "No guess yet"
+  tab.pointer_down()
+  expect text_of(tab, ".readout") == "0.25 turns counterclockwise"
+  for hour in [6, 3, 0, 9, 6] { point_at_hour(tab, hour) }
+  tab.pointer_up()
+  point_at_hour(tab, 3)
+  expect text_of(tab, ".readout") == "1.5 turns counterclockwise"
+}

@@ -1,0 +1,30 @@
+// The shift that's being played, and the screen that's showing.
+import router
+import ./ratio { Ratio }
+import ./shift { Attempt, BenchNumber, Round, Shift, last_bench }
+
+pub type Screen = welcome | asking(Round) | revealing(Attempt)
+
+pub var screen = Screen.welcome
+pub var shift = Shift(1, true)
+
+// The bench that a friend's link names.
+pub live invitation = bench_named(router.query("bench") else "")
+
+fn bench_named(text: Str) -> BenchNumber? { BenchNumber.of(try text.to_int()) }
+
+pub fn start(is_timed: Bool = true) {
+  @shift = Shift(@invitation else (1 + Random.below(last_bench)), is_timed)
+  go_on()
+}
+
+pub fn go_on() {
+  @screen = if @shift.next_round() is some(round) { :asking(round) } else { :welcome }
+}
+
+pub fn answer(guess: Ratio?) {
+  :asking(round) = @screen else return
+  attempt = Attempt { round, guess }
+  @shift.record(attempt)
+  @screen = :revealing(attempt)
+}

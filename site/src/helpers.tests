@@ -1,0 +1,22 @@
+// The page tests play bench 42. These are its trains, and their answers as worked out by hand.
+//
+//    1  mesh 20:30                                                      -2/3
+//    2  mesh 45:18, idler 18:36                                         5/4
+//    3  mesh 36:27, mesh 15:45                                          4/9
+//    4  mesh 32:48                                                      meet after 3
+//    5  crossed 32:16, mesh 27:45                                       6/5
+//    6  mesh 45:18, mesh 30:24, crossed 10:30                           -25/24
+//    7  mesh 36:24, mesh 36:27                                          meet after 2
+//    8  mesh 30:40, mesh 32:40, belt 16:12, mesh 24:40                  -12/25
+//    9  mesh 40:30, crossed 15:20, mesh 32:24                           meet after 3
+//   10  crossed 15:20, mesh 36:45, idler 45:30, belt 20:12, mesh 20:40  3/4
+import test_tabs { BrowserTab, css, open_tab }
+
+pub fn start_shift() -> BrowserTab {
+  tab = open_tab("/?bench=42")
+  tab.set_frame_rate(10)
+  tab.click("Start a shift")
+  tab
+}
+
+pub fn text_of(tab: BrowserTab, selector: Str) -> Text { tab.texts(css(selector)).join(" | ") }

@@ -9,8 +9,16 @@ view Page() {
     </header>
     match game.screen {
       :welcome => <Welcome/>
-      :asking(round) => <Asking key={round.lesson} round={round} on.answer={game.answer(value)}/>
-      :revealing(attempt) => <main><p class="verdict">{attempt.grade().title}</p></main>
+      :asking(round) => <Asking
+        key={round.lesson}
+        round={round}
+        is_timed={game.shift.is_timed}
+        on.answer={game.answer(value)}
+      />
+      :revealing(attempt) => <main>
+        <p class="verdict">{attempt.grade().title}</p>
+        <button on.click={game.go_on()}>"Next round"</button>
+      </main>
     }
   </div>
 }

@@ -1,3 +1,4 @@
+header { display: flex; align-items: center; justify-content: space-between; gap: 1rem; }
 .prompt { font-size: 1.12rem; }
 
 .readout {
@@ -22,6 +23,24 @@
 
 .scale span { width: 2rem; text-align: center; }
 .hint { padding-top: 0.6rem; color: var(--faded-ink); font-size: 0.9rem; text-align: center; }
+
+.turn-picker { display: grid; grid-template-columns: repeat(6, minmax(0, 1fr)); gap: 0.35rem; }
+
+.turn-picker label {
+  position: relative;
+  display: grid;
+  place-items: center;
+  height: 2.6rem;
+  border: 1px solid #ab9770;
+  border-radius: var(--radius);
+  background: #fffaf0;
+  font-size: 1.1rem;
+}
+
+.turn-picker input { position: absolute; inset: 0; width: 100%; height: 100%; margin: 0; opacity: 0; cursor: pointer; }
+.turn-picker label:hover { border-color: var(--blue-ink); }
+.turn-picker label:has(:focus-visible) { outline: 2px solid var(--blue-ink); outline-offset: 2px; }
+.turn-picker label.chosen { border-color: var(--blue-ink); background: var(--blue-ink); color: #fff; }
 
 .tip {
   margin-top: auto;

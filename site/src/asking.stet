@@ -1,29 +1,27 @@
 // A round's question. The machine stands still while the player makes a guess.
 import ./bench { Bench }
-import ./chalk { CrankArrow, DialFace, GuessTrail }
+import ./chalk { CrankArrow, DialFace, GuessTrail, MeetingPoint }
+import ./countdown { Countdown }
 import ./entry { dial_end, notches_per_turn }
 import ./plane { Spot }
-import ./puzzle { most_travel }
+import ./puzzle { latest_meeting, most_travel }
 import ./ratio { Ratio }
 import ./scene { Scene }
 import ./shift { Round, round_count }
 import ./wording
 
-pub view Asking(round: Round, on.answer: Ratio?) {
+pub view Asking(round: Round, is_timed: Bool, on.answer: Ratio?) {
   var notches = 0
   live question = round.puzzle.question
   live scene = Scene.of(round.puzzle)
   live guess = entry.guess_of(@question, @notches)
   live readout = @guess.map(it => wording.amount(@question, it)) else "No guess yet"
 
-  fn submit() {
-    if @guess is not none { on.answer(@guess) }
-  }
-
   fn press(event: KeyEvent) {
     if event.alt or event.ctrl or event.meta { return }
     if event.key == "Enter" {
-      submit()
+      if @guess is none { return }
+      on.answer(@guess)
     } else {
       @notches = entry.nudge(@question, @notches, event.key) else return
     }
@@ -33,17 +31,33 @@ pub view Asking(round: Round, on.answer: Ratio?) {
 
   <main tabindex="-1" autofocus on.keydown={press(event)}>
     <div class="slate">
-      <WindingBench scene={@scene} notches={edit @notches}/>
+      if @question == :travel {
+        <WindingBench scene={@scene} notches={edit @notches}/>
+      } else {
+        <Bench scene={@scene} turns={0.0} aria-label="The machine, standing still">
+          <CrankArrow scene={@scene}/>
+          <MeetingPoint scene={@scene} is_met={true}/>
+        </Bench>
+      }
     </div>
     <section class="ticket">
-      <hgroup>
-        <p class="eyebrow">"Round {round.number()} of {round_count}"</p>
-        <h2>{round.lesson.title}</h2>
-      </hgroup>
+      <header>
+        <hgroup>
+          <p class="eyebrow">"Round {round.number()} of {round_count}"</p>
+          <h2>{round.lesson.title}</h2>
+        </hgroup>
+        if is_timed {
+          <Countdown seconds={round.puzzle.seconds()} on.expire={on.answer(@guess)}/>
+        }
+      </header>
       <p class="prompt">{wording.prompt(@question)}</p>
       <output class="readout" class.blank={@guess is none}>{@readout}</output>
-      <TravelSlider notches={edit @notches} readout={@readout}/>
-      <button class="primary" disabled={@guess is none} on.click={submit()}>
+      if @question == :travel {
+        <TravelSlider notches={edit @notches} readout={@readout}/>
+      } else {
+        <TurnPicker notches={edit @notches}/>
+      }
+      <button class="primary" disabled={@guess is none} on.click={on.answer(@guess)}>
         "Turn the crank"
       </button>
       <p class="tip">{round.lesson.tip}</p>
@@ -106,5 +120,22 @@ view TravelSlider(edit notches: Int, readout: Text) {
     <p class="hint">
       "Drag the blue chalk round the last wheel, or use the slider or the arrow keys."
     </p>
+  </div>
+}
+
+// Radio buttons have their own use for the arrow keys, so those stop here.
+view TurnPicker(edit notches: Int) {
+  <div
+    class="turn-picker"
+    role="radiogroup"
+    aria-label="Turns of the crank"
+    on.keydown={if event.key != "Enter" { event.stop_propagation() }}
+  >
+    for turns in 1..=latest_meeting {
+      <label class.chosen={@notches == turns}>
+        <input type="radio" name="turns" checked={@notches == turns} on.change={@notches = turns}/>
+        "{turns}"
+      </label>
+    }
   </div>
 }

@@ -1,6 +1,6 @@
-import test_tabs { BrowserTab, css }
+import test_tabs { BrowserTab, css, wait }
 import ./generator
-import ./helpers { start_shift, text_of }
+import ./helpers { pass_rounds, start_shift, text_of }
 import ./plane
 
 with test_tabs
@@ -45,4 +45,50 @@ test "dragging round the last wheel winds on whole turns, until the pointer is l
   tab.pointer_up()
   point_at_hour(tab, 3)
   expect text_of(tab, ".readout") == "1.5 turns counterclockwise"
+}
+
+test "when the time runs out, the dial counts as it stands" {
+  tab = start_shift()
+  expect text_of(tab, ".countdown") == "12"
+  tab.type("Your guess", "-67")
+  wait(11500ms)
+  expect text_of(tab, ".countdown.hurry") == "1"
+  wait(11s)
+  expect text_of(tab, ".verdict") == "Spot on"
+}
+
+test "with no guess, the round is lost, and the next has a fresh clock" {
+  tab = start_shift()
+  wait(30s)
+  expect text_of(tab, ".verdict") == "Out of time"
+  tab.click("Next round")
+  expect text_of(tab, ".countdown") == "16" and text_of(tab, ".readout") == "No guess yet"
+}
+
+test "the clock waits while the tab is hidden" {
+  tab = start_shift()
+  wait(2050ms)
+  tab.hide()
+  wait(1m)
+  tab.show()
+  expect text_of(tab, ".countdown") == "10"
+}
+
+test "practice has no clock" {
+  tab = start_shift(button: "Practice without the clock")
+  wait(2m)
+  expect tab.count(css(".countdown")) == 0 and text_of(tab, ".readout") == "No guess yet"
+}
+
+test "a meeting is guessed in whole turns, by button or by key" {
+  tab = start_shift()
+  pass_rounds(tab, 3)
+  expect tab.count(css(".chalk-mark")) == 2 and tab.is_disabled("Turn the crank")
+  tab.click("4")
+  expect text_of(tab, ".readout") == "4 turns of the crank"
+  tab.press("left")
+  expect text_of(tab, ".turn-picker .chosen") == "3"
+  tab.press("enter")
+  wait(10s)
+  expect text_of(tab, ".verdict") == "Spot on"
 }

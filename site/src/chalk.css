@@ -32,6 +32,9 @@ text {
   stroke-width: calc(0.3 * var(--size));
 }
 
+.ring { fill: none; stroke: currentColor; stroke-width: calc(0.35 * var(--size)); opacity: 0.5; }
+.met .ring { fill: rgb(255 255 255 / 0.15); opacity: 1; }
+
 .beacon {
   fill: none;
   stroke: currentColor;

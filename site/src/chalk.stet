@@ -76,3 +76,15 @@ pub view GuessTrail(scene: Scene, turns: F64, has_handle: Bool) {
     }
   </g>
 }
+
+// A ring round the place where the two marks touch.
+pub view MeetingPoint(scene: Scene, is_met: Bool) {
+  <g
+    class="white meeting-point"
+    class.met={is_met}
+    transform="translate({scene.last_stage().middle().svg()})"
+  >
+    <circle class="ring" r={4.0 + 1.5 * scene.unit}/>
+    if is_met { <circle class="beacon" r={4.0 + 3.5 * scene.unit}/> }
+  </g>
+}

@@ -12,11 +12,20 @@
 //   10  crossed 15:20, mesh 36:45, idler 45:30, belt 20:12, mesh 20:40  3/4
 import test_tabs { BrowserTab, css, open_tab }
 
-pub fn start_shift() -> BrowserTab {
+pub fn start_shift(button: Str = "Start a shift") -> BrowserTab {
   tab = open_tab("/?bench=42")
   tab.set_frame_rate(10)
-  tab.click("Start a shift")
+  tab.click(button)
   tab
 }
 
 pub fn text_of(tab: BrowserTab, selector: Str) -> Text { tab.texts(css(selector)).join(" | ") }
+
+// Answers the round with one press of an arrow key, and goes on to the next.
+pub fn pass_rounds(tab: BrowserTab, count: Int) {
+  for _ in 0..count {
+    tab.press("up")
+    tab.click("Turn the crank")
+    tab.click("Next round")
+  }
+}

@@ -1,7 +1,7 @@
 // A puzzle's machine, worked out for drawing.
 import ./outlines { BeltOutline }
 import ./parts { Pair, Wheel }
-import ./plane { Circle, Frame, Spot }
+import ./plane { Circle, Frame, Spot, polar }
 import ./puzzle { Puzzle }
 import ./ratio { Ratio }
 import ./train
@@ -36,6 +36,13 @@ pub data DrawnStage {
   belt: BeltOutline?,
 }
 
+// Where two gears touch, or the middle of the gap that a belt spans.
+pub fn DrawnStage.middle(self) -> Spot {
+  between = @driven.center - @driver.center
+  gap = between.length() - F64(@driver.teeth + @driven.teeth)
+  @driver.center + polar(F64(@driver.teeth) + gap / 2.0, between.angle())
+}
+
 pub fn DrawnStage.wheels(self) -> List<DrawnWheel> {
   if @has_own_driver { [@driver, @driven] } else { [@driven] }
 }
@@ -60,7 +67,8 @@ pub fn Scene.of(puzzle: Puzzle) -> Scene {
 }
 
 pub fn Scene.first_wheel(self) -> DrawnWheel { @stages[0].driver }
-pub fn Scene.last_wheel(self) -> DrawnWheel { @stages[@stages.size - 1].driven }
+pub fn Scene.last_stage(self) -> DrawnStage { @stages[@stages.size - 1] }
+pub fn Scene.last_wheel(self) -> DrawnWheel { @last_stage().driven }
 
 // Where the crank's arrow goes: above its wheel or below, whichever is away from the next axle.
 pub fn Scene.crank_side(self) -> F64 {

@@ -1,7 +1,6 @@
 import math
 import ./generator { generate }
 import ./lessons { Lesson }
-import ./plane { polar }
 
 // How far the nearest tooth of a wheel is from a spot on its pitch circle.
 fn nearest_tooth(wheel: DrawnWheel, crank_turns: F64, spot: Spot) -> F64 {
@@ -13,19 +12,14 @@ fn nearest_tooth(wheel: DrawnWheel, crank_turns: F64, spot: Spot) -> F64 {
   teeth.map(tooth => (tooth - spot).length()).min() else panic("a wheel has teeth")
 }
 
-fn contact(stage: DrawnStage) -> Spot {
-  stage.driver.center
-    + polar(F64(stage.driver.teeth), (stage.driven.center - stage.driver.center).angle())
-}
-
 test "a tooth always faces a gap" (seed: u16, lesson: Lesson, hundredths: u8) {
   turns = F64(hundredths) / 100.0
   for stage in Scene.of(generate(seed, lesson)).stages {
     if stage.belt is not none { continue }
 
     // Teeth are 2π apart, so the two that are nearest the contact should be π apart.
-    gap = nearest_tooth(stage.driver, turns, contact(stage))
-      + nearest_tooth(stage.driven, turns, contact(stage))
+    gap = nearest_tooth(stage.driver, turns, stage.middle())
+      + nearest_tooth(stage.driven, turns, stage.middle())
     expect gap.is_near(math.pi, 0.02)
   }
 }

@@ -37,6 +37,7 @@ pub view Welcome() {
         <button class="primary" autofocus on.click={game.start(is_timed: true)}>
           "Start a shift"
         </button>
+        <button on.click={game.start(is_timed: false)}>"Practice without the clock"</button>
       </div>
     </section>
   </main>

@@ -17,6 +17,7 @@
   --blue-ink: #17578a;
   --red-ink: #8f2f1d;
   --green-ink: #2c6134;
+  --ticket-padding: 1.4rem;
   --rule: #d3c3a0;
 }
 
@@ -110,10 +111,11 @@ h1 {
   display: flex;
   flex-direction: column;
   gap: 0.85rem;
-  padding: 1.4rem 1.5rem;
+  padding: var(--ticket-padding) var(--ticket-padding) 0;
   overflow-y: auto;
   border-radius: 3px;
-  background: linear-gradient(160deg, #f9f2e0, var(--paper) 50%, #eadcbc);
+  background: linear-gradient(#fbf5e6, var(--paper) 60%);
+  font-variant-numeric: lining-nums;
   box-shadow: 0 10px 24px rgb(0 0 0 / 0.5);
   color: var(--ink);
   line-height: 1.4;
@@ -124,7 +126,7 @@ h1 {
 .ticket > * { flex-shrink: 0; }
 .ticket h2 { font-size: 1.6rem; font-weight: 600; line-height: 1.15; }
 
-.ticket button { min-height: 2.7rem; font-size: 1.05rem; }
+.ticket > footer button { min-height: 2.7rem; font-size: 1.05rem; }
 
 .eyebrow {
   color: var(--faded-ink);
@@ -133,7 +135,19 @@ h1 {
   text-transform: uppercase;
 }
 
-.actions { display: grid; gap: 0.5rem; }
+.ticket > header { display: flex; align-items: center; justify-content: space-between; gap: 1rem; }
+
+/* The main button stays in view when the ticket has to scroll. */
+.ticket > footer {
+  position: sticky;
+  bottom: 0;
+  order: 2;
+  display: grid;
+  gap: 0.5rem;
+  margin: -0.5rem -0.4rem 0;
+  padding: 0.5rem 0.4rem var(--ticket-padding);
+  background: linear-gradient(transparent, var(--paper) 0.5rem);
+}
 
 /* The look fills a slider up to its thumb, which would mislead on one that starts in the middle. */
 .ticket input[type="range"] {
@@ -171,11 +185,21 @@ h1 {
 }
 
 @media (max-width: 52rem) and (orientation: portrait) {
-  .workshop { height: auto; gap: 0.5rem; padding: 0.5rem 0.5rem 1rem; }
-  .workshop > header { flex-wrap: wrap; gap: 0 0.75rem; padding-inline: 0.25rem; }
-  h1 { font-size: 1.2rem; }
-  .workshop > main { grid-template-columns: minmax(0, 1fr); grid-template-rows: auto auto; gap: 0.75rem; }
-  .slate { aspect-ratio: 1.2; border-width: 5px; }
-  .ticket { gap: 0.65rem; padding: 1rem; }
+  :root { --ticket-padding: 0.8rem; --font-size: 16px; }
+  .workshop { gap: 0.4rem; padding: 0.4rem 0.5rem 0.5rem; }
+  .workshop > header { flex-wrap: wrap; gap: 0 0.6rem; padding-inline: 0.25rem; }
+  h1 { font-size: 1.15rem; }
+  .workshop > main { grid-template: min(80vw, 42dvh) minmax(0, 1fr) / minmax(0, 1fr); gap: 0.6rem; }
+  .slate { border-width: 5px; }
+  .ticket { gap: 0.55rem; }
   .ticket h2 { font-size: 1.25rem; }
+}
+
+/* A phone on its side. */
+@media (max-height: 32rem) and (orientation: landscape) {
+  :root { --ticket-padding: 0.6rem; --font-size: 14px; }
+  .workshop { min-height: 0; gap: 0.3rem; padding: 0.2rem 0.6rem 0.6rem; }
+  .workshop > main { gap: 0.6rem; }
+  .ticket { gap: 0.4rem; }
+  .ticket h2 { font-size: 1.15rem; }
 }

@@ -1,5 +1,6 @@
 import ./asking { Asking }
 import ./game
+import ./revealing { Revealing }
 import ./welcome { Welcome }
 
 view Page() {
@@ -15,10 +16,12 @@ view Page() {
         is_timed={game.shift.is_timed}
         on.answer={game.answer(value)}
       />
-      :revealing(attempt) => <main>
-        <p class="verdict">{attempt.grade().title}</p>
-        <button on.click={game.go_on()}>"Next round"</button>
-      </main>
+      :revealing(attempt) => <Revealing
+        key={attempt.round.lesson}
+        attempt={attempt}
+        onward="Next round"
+        on.leave={game.go_on()}
+      />
     }
   </div>
 }

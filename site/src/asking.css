@@ -1,8 +1,7 @@
-header { display: flex; align-items: center; justify-content: space-between; gap: 1rem; }
 .prompt { font-size: 1.12rem; }
 
 .readout {
-  padding-top: 0.5rem;
+  margin-top: auto;
   color: var(--blue-ink);
   font-size: 1.45rem;
   font-weight: 600;
@@ -43,14 +42,15 @@ header { display: flex; align-items: center; justify-content: space-between; gap
 .turn-picker label.chosen { border-color: var(--blue-ink); background: var(--blue-ink); color: #fff; }
 
 .tip {
-  margin-top: auto;
-  padding-top: 0.8rem;
-  border-top: 1px solid var(--rule);
+  padding: 0.1rem 0 0.1rem 0.8rem;
+  border-left: 3px solid var(--rule);
+  color: var(--faded-ink);
   font-style: italic;
 }
 
 @media (max-width: 52rem) {
   .prompt { font-size: 1rem; }
-  .readout { padding-top: 0; font-size: 1.25rem; }
-  .hint { padding-top: 0.2rem; }
+  .readout { font-size: 1.25rem; }
+  .hint { display: none; }
+  .tip { order: 1; font-size: 0.95rem; }
 }

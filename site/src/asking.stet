@@ -51,16 +51,18 @@ pub view Asking(round: Round, is_timed: Bool, on.answer: Ratio?) {
         }
       </header>
       <p class="prompt">{wording.prompt(@question)}</p>
+      <p class="tip">{round.lesson.tip}</p>
       <output class="readout" class.blank={@guess is none}>{@readout}</output>
       if @question == :travel {
         <TravelSlider notches={edit @notches} readout={@readout}/>
       } else {
         <TurnPicker notches={edit @notches}/>
       }
-      <button class="primary" disabled={@guess is none} on.click={on.answer(@guess)}>
-        "Turn the crank"
-      </button>
-      <p class="tip">{round.lesson.tip}</p>
+      <footer>
+        <button class="primary" disabled={@guess is none} on.click={on.answer(@guess)}>
+          "Turn the crank"
+        </button>
+      </footer>
     </section>
   </main>
 }

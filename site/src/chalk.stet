@@ -22,7 +22,7 @@ view Line(path: Text) {
 view ArrowHead(radius: F64, angle: F64, is_clockwise: Bool, unit: F64) {
   live length = (if is_clockwise { 1.0 } else { -1.0 }) * 1.5 * unit
 
-  <g transform="{rotation(angle)} translate(0 {-radius})">
+  <g class="arrowhead" transform="{rotation(angle)} translate(0 {-radius})">
     <Line path="M {-@length} {-0.9 * unit} L 0 0 L {-@length} {0.9 * unit}"/>
   </g>
 }
@@ -73,6 +73,21 @@ pub view GuessTrail(scene: Scene, turns: F64, has_handle: Bool) {
     if has_handle and turns == 0.0 {
       <circle class="beacon" cy={-@radius} r={3.0 * scene.unit}/>
       <text y={-@radius - 4.6 * scene.unit}>"drag me round"</text>
+    }
+  </g>
+}
+
+// How far the chalked tooth has really gone.
+pub view ToothTrail(scene: Scene, turns: F64) {
+  <g class="white tooth-trail" transform="translate({scene.last_wheel().center.svg()})">
+    if turns != 0.0 {
+      <Line path={sweep_path(0.0, turns, gone => trail_radius(scene, 0.0, gone))}/>
+      <ArrowHead
+        radius={trail_radius(scene, 0.0, turns.abs())}
+        angle={turns}
+        is_clockwise={turns > 0.0}
+        unit={scene.unit}
+      />
     }
   </g>
 }

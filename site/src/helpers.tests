@@ -26,6 +26,20 @@ pub fn pass_rounds(tab: BrowserTab, count: Int) {
   for _ in 0..count {
     tab.press("up")
     tab.click("Turn the crank")
+    tab.click("Skip")
     tab.click("Next round")
   }
+}
+
+// Gives a guess, in hundredths of a turn, and skips to the verdict.
+pub fn guess_travel(tab: BrowserTab, hundredths: Int) {
+  tab.type("Your guess", "{hundredths}")
+  tab.click("Turn the crank")
+  tab.click("Skip")
+}
+
+pub fn guess_meeting(tab: BrowserTab, turns: Int) {
+  tab.click("{turns}")
+  tab.click("Turn the crank")
+  tab.click("Skip")
 }

@@ -33,12 +33,12 @@ pub view Welcome() {
       <p>
         "There's no time to count the teeth. Size up the wheels, mind the crossed belts, and make your guess. Then the machine runs, and shows where you may have gone astray."
       </p>
-      <div class="actions">
+      <footer>
         <button class="primary" autofocus on.click={game.start(is_timed: true)}>
           "Start a shift"
         </button>
         <button on.click={game.start(is_timed: false)}>"Practice without the clock"</button>
-      </div>
+      </footer>
     </section>
   </main>
 }

@@ -31,6 +31,7 @@ pub fn arrow(ratio: Ratio) -> Str {
 // A guess or an answer.
 pub fn amount(question: Question, ratio: Ratio) -> Text {
   match question {
+    :travel if ratio.top == 0 => turns(ratio)
     :travel => "{turns(ratio)} {direction(ratio)}"
     :meeting => "{turns(ratio)} of the crank"
   }

@@ -1,0 +1,143 @@
+// A round's answer. The machine runs, and then the guess is judged.
+import icons { Icon }
+import math { pi }
+import ./bench { Bench }
+import ./chalk { CrankArrow, DialFace, GuessTrail, MeetingPoint, ToothTrail }
+import ./ratio { Ratio }
+import ./scene { Scene }
+import ./shift { Attempt, round_count }
+import ./wording
+
+// The crank stops at whole steps, which is what its slider needs.
+const steps_per_turn = 240
+
+// How many turns of the crank settle the question.
+fn crank_turns(attempt: Attempt) -> Int {
+  if attempt.round.puzzle.question == :travel { 1 } else { attempt.answer().top }
+}
+
+fn run_ms(attempt: Attempt) -> F64 {
+  F64(2200 + 400 * attempt.round.puzzle.machine.stages.size + 400 * crank_turns(attempt))
+}
+
+// `onward` names the button that leaves this screen.
+pub view Revealing(attempt: Attempt, onward: Str, on.leave) {
+  var step = 0
+  var is_judged = false
+  live last_step = crank_turns(attempt) * steps_per_turn
+  live cranked = Ratio(@step, steps_per_turn)
+
+  action run() {
+    restart if running
+
+    start = await Window.next_frame()
+    var progress = 0.0
+    while progress < 1.0 {
+      now = await Window.next_frame()
+      progress = min((now - start) / run_ms(attempt), 1.0)
+      eased = (1.0 - (pi * progress).cos()) / 2.0
+      @step = (eased * F64(@last_step)).round().to_int_clamped(0, @last_step)
+    }
+
+    @is_judged = true
+  }
+
+  fn stop_at(chosen: Int) {
+    run.stop()
+    @step = chosen
+    @is_judged = true
+  }
+
+  task begin {
+    if Window.matches_media("(prefers-reduced-motion: reduce)") {
+      stop_at(@last_step)
+    } else {
+      run()
+    }
+  }
+
+  // The Enter that gave the guess may still be held down, and mustn't leave the screen.
+  <main tabindex="-1" autofocus on.keydown.enter={if event.repeat { event.prevent_default() }}>
+    <div class="slate"><RunningBench attempt={attempt} cranked={@cranked}/></div>
+    <section class="ticket">
+      <Verdict attempt={attempt} is_judged={@is_judged} on.skip={stop_at(@last_step)}/>
+      <Figures attempt={attempt} cranked={@cranked} is_judged={@is_judged}/>
+      <div class="by-hand">
+        <input
+          type="range"
+          aria-label="Turn the crank by hand"
+          aria-valuetext={wording.turns(@cranked)}
+          min="0"
+          max={@last_step}
+          value={@step}
+          on.input={stop_at(value)}
+        />
+        <button class="ghost small" on.click={run()}><Icon name={icons.repeat}/>"Run again"</button>
+      </div>
+      <footer>
+        <button
+          class="primary"
+          disabled={not @is_judged}
+          autofocus={@is_judged}
+          on.click={on.leave()}
+        >
+          {onward}
+        </button>
+      </footer>
+    </section>
+  </main>
+}
+
+view RunningBench(attempt: Attempt, cranked: Ratio) {
+  live scene = Scene.of(attempt.round.puzzle)
+  live turns = cranked.to_float()
+
+  <Bench scene={@scene} turns={@turns} aria-label="The machine, running">
+    <CrankArrow scene={@scene}/>
+    if attempt.round.puzzle.question == :travel {
+      <DialFace scene={@scene}/>
+      if attempt.guess is some(guess) {
+        <GuessTrail scene={@scene} turns={guess.to_float()} has_handle={false}/>
+      }
+      <ToothTrail scene={@scene} turns={@turns * attempt.answer().to_float()}/>
+    } else {
+      <MeetingPoint scene={@scene} is_met={cranked.top == 0 or cranked == attempt.answer()}/>
+    }
+  </Bench>
+}
+
+view Verdict(attempt: Attempt, is_judged: Bool, on.skip) {
+  <header>
+    <hgroup>
+      <p class="eyebrow">
+        "Round {attempt.round.number()} of {round_count} · {attempt.round.lesson.title}"
+      </p>
+      <h2 class="verdict" aria-live="polite">
+        if is_judged { {attempt.grade().title} } else { "The machine runs…" }
+      </h2>
+    </hgroup>
+    if is_judged {
+      <p class="points" class.good={attempt.grade() is :spot_on | :close}>
+        "+{attempt.points()}"<span class="sr-only">" points"</span>
+      </p>
+    } else {
+      <button class="ghost small" on.click={on.skip()}>"Skip"</button>
+    }
+  </header>
+}
+
+// Until the guess is judged, the machine's figure counts up as it runs.
+view Figures(attempt: Attempt, cranked: Ratio, is_judged: Bool) {
+  live question = attempt.round.puzzle.question
+  live so_far = if @question == :travel { cranked.times(attempt.answer()) } else { cranked }
+  live shown = if is_judged { attempt.answer() } else { @so_far }
+
+  <dl class="figures">
+    <dt>"You said"</dt>
+    <dd class="guessed">{attempt.guess.map(it => wording.amount(@question, it)) else "nothing"}</dd>
+    <dt>
+      if @question == :travel { "It went" } else if is_judged { "They met at" } else { "So far" }
+    </dt>
+    <dd class="actual">{wording.amount(@question, @shown)}</dd>
+  </dl>
+}

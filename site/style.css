@@ -149,6 +149,13 @@ h1 {
   background: linear-gradient(transparent, var(--paper) 0.5rem);
 }
 
+/* Tables are ruled straight onto the paper. */
+.ledger { --row-background: transparent; border: 0; border-radius: 0; background: none; box-shadow: none; }
+.ledger table { font-size: 0.98rem; background: none; }
+.ledger :is(th, td) { height: auto; padding: 0.25rem 0.35rem; border-color: var(--rule); }
+.ledger th { background: none; color: var(--faded-ink); font-size: 0.78rem; font-weight: 400; letter-spacing: 0.1em; text-transform: uppercase; }
+.ledger .stage-ratio { font-weight: 700; }
+
 /* The look fills a slider up to its thumb, which would mislead on one that starts in the middle. */
 .ticket input[type="range"] {
   width: 100%;

@@ -31,7 +31,7 @@ pub view CrankArrow(scene: Scene) {
   live wheel = scene.first_wheel()
   live radius = F64(@wheel.teeth) + 2.0 + 2.2 * scene.unit
   live side = scene.crank_side()
-  live label = polar(@radius + 3.6 * scene.unit, @side)
+  live label = scene.crank_label()
 
   <g class="white" transform="translate({@wheel.center.svg()})">
     <Line path={sweep_path(@side - 0.08, 0.16, _ => @radius)}/>
@@ -97,7 +97,7 @@ pub view MeetingPoint(scene: Scene, is_met: Bool) {
   <g
     class="white meeting-point"
     class.met={is_met}
-    transform="translate({scene.last_stage().middle().svg()})"
+    transform="translate({scene.last_stage().anchor().svg()})"
   >
     <circle class="ring" r={4.0 + 1.5 * scene.unit}/>
     if is_met { <circle class="beacon" r={4.0 + 3.5 * scene.unit}/> }

@@ -1,6 +1,6 @@
 // SVG paths for wheels and belts.
 import math { tau }
-import ./plane { Circle, polar }
+import ./plane { Circle, Spot, polar }
 
 // Every gear is cut with this one tooth, which has a clock wheel's straight flanks and pointed tip.
 const tip_height = 1.9
@@ -65,7 +65,7 @@ fn arc(radius: F64, is_large: Bool, is_clockwise: Bool) -> Text {
 }
 
 // `loop_path` runs clockwise round the driver, and begins with `first_strand`.
-pub data BeltOutline { loop_path: Text, first_strand: Text, length: F64 }
+pub data BeltOutline { loop_path: Text, first_strand: Text, strand_middle: Spot, length: F64 }
 
 pub fn belt(driver: Circle, driven: Circle, is_crossed: Bool) -> BeltOutline {
   // A crossed belt touches the far side of the driven pulley, as if its radius were negative.
@@ -84,6 +84,7 @@ pub fn belt(driver: Circle, driven: Circle, is_crossed: Bool) -> BeltOutline {
       + " L {(driver.center + polar(driver.radius, back)).svg()}"
       + " {arc(driver.radius, driver_wrap > 0.5, true)} {start.svg()} Z",
     first_strand,
+    strand_middle: (start + arrival) / 2.0,
     length: 2.0 * (arrival - start).length()
       + tau * (driver.radius * driver_wrap + driven.radius * driven_wrap),
   }

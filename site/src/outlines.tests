@@ -1,5 +1,3 @@
-import ./plane { Spot }
-
 test "a gear is drawn with as many teeth as it has" {
   teeth = each(12, 27, 48)
   expect gear(teeth).split('Q').list().size == 2 * teeth + 1

@@ -3,6 +3,7 @@ import icons { Icon }
 import math { pi }
 import ./bench { Bench }
 import ./chalk { CrankArrow, DialFace, GuessTrail, MeetingPoint, ToothTrail }
+import ./ledger { Ledger, Tags }
 import ./ratio { Ratio }
 import ./scene { Scene }
 import ./shift { Attempt, round_count }
@@ -26,6 +27,14 @@ pub view Revealing(attempt: Attempt, onward: Str, on.leave) {
   var is_judged = false
   live last_step = crank_turns(attempt) * steps_per_turn
   live cranked = Ratio(@step, steps_per_turn)
+  live stages = attempt.round.puzzle.machine.stages
+
+  // The stages give up their ratios one by one during the first run.
+  live shown = if @is_judged {
+    @stages.size
+  } else {
+    max((@step * @stages.size).ceil_div(@last_step), 1)
+  }
 
   action run() {
     restart if running
@@ -58,10 +67,11 @@ pub view Revealing(attempt: Attempt, onward: Str, on.leave) {
 
   // The Enter that gave the guess may still be held down, and mustn't leave the screen.
   <main tabindex="-1" autofocus on.keydown.enter={if event.repeat { event.prevent_default() }}>
-    <div class="slate"><RunningBench attempt={attempt} cranked={@cranked}/></div>
+    <div class="slate"><RunningBench attempt={attempt} cranked={@cranked} shown={@shown}/></div>
     <section class="ticket">
       <Verdict attempt={attempt} is_judged={@is_judged} on.skip={stop_at(@last_step)}/>
       <Figures attempt={attempt} cranked={@cranked} is_judged={@is_judged}/>
+      <Ledger stages={@stages} shown={@shown}/>
       <div class="by-hand">
         <input
           type="range"
@@ -88,7 +98,7 @@ pub view Revealing(attempt: Attempt, onward: Str, on.leave) {
   </main>
 }
 
-view RunningBench(attempt: Attempt, cranked: Ratio) {
+view RunningBench(attempt: Attempt, cranked: Ratio, shown: Int) {
   live scene = Scene.of(attempt.round.puzzle)
   live turns = cranked.to_float()
 
@@ -103,6 +113,7 @@ view RunningBench(attempt: Attempt, cranked: Ratio) {
     } else {
       <MeetingPoint scene={@scene} is_met={cranked.top == 0 or cranked == attempt.answer()}/>
     }
+    <Tags scene={@scene} stages={attempt.round.puzzle.machine.stages} shown={shown}/>
   </Bench>
 }
 

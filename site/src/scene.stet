@@ -36,11 +36,10 @@ pub data DrawnStage {
   belt: BeltOutline?,
 }
 
-// Where two gears touch, or the middle of the gap that a belt spans.
-pub fn DrawnStage.middle(self) -> Spot {
-  between = @driven.center - @driver.center
-  gap = between.length() - F64(@driver.teeth + @driven.teeth)
-  @driver.center + polar(F64(@driver.teeth) + gap / 2.0, between.angle())
+// Where two gears touch, or else a spot on the belt.
+pub fn DrawnStage.anchor(self) -> Spot {
+  if @belt is some(belt) { return belt.strand_middle }
+  @driver.center + polar(F64(@driver.teeth), (@driven.center - @driver.center).angle())
 }
 
 pub fn DrawnStage.wheels(self) -> List<DrawnWheel> {
@@ -73,6 +72,11 @@ pub fn Scene.last_wheel(self) -> DrawnWheel { @last_stage().driven }
 // Where the crank's arrow goes: above its wheel or below, whichever is away from the next axle.
 pub fn Scene.crank_side(self) -> F64 {
   if @stages[0].driven.center.y < @first_wheel().center.y { 0.57 } else { -0.07 }
+}
+
+// Where the word "crank" goes, measured from the crank's axle.
+pub fn Scene.crank_label(self) -> Spot {
+  polar(F64(@first_wheel().teeth) + 2.0 + 6.0 * @unit, @crank_side())
 }
 
 // Each wheel is set to suit the one that it drives, so this works back from the chalked tooth.

@@ -18,8 +18,8 @@ test "a tooth always faces a gap" (seed: u16, lesson: Lesson, hundredths: u8) {
     if stage.belt is not none { continue }
 
     // Teeth are 2π apart, so the two that are nearest the contact should be π apart.
-    gap = nearest_tooth(stage.driver, turns, stage.middle())
-      + nearest_tooth(stage.driven, turns, stage.middle())
+    gap = nearest_tooth(stage.driver, turns, stage.anchor())
+      + nearest_tooth(stage.driven, turns, stage.anchor())
     expect gap.is_near(math.pi, 0.02)
   }
 }

@@ -1,6 +1,7 @@
 // Figures and findings, put into words.
 import ./puzzle { Question }
 import ./ratio { Ratio }
+import ./train { Stage }
 
 // The exact size of a ratio, as in "3" or "5/12".
 pub fn fraction(ratio: Ratio) -> Text {
@@ -40,4 +41,18 @@ pub fn amount(question: Question, ratio: Ratio) -> Text {
 pub table prompt(question: Question) -> Str {
   :travel  => "The crank makes one turn clockwise. How far does the chalked tooth go, and which way?"
   :meeting => "Two chalk marks touch. After how many turns of the crank do they next meet?"
+}
+
+pub fn stage_name(stages: [Stage], index: Int) -> Str {
+  match stages[index].link {
+    :open_belt => "Open belt"
+    :crossed_belt => "Crossed belt"
+    :mesh if index == 0 => "Gears"
+    :mesh if train.follows_idler(stages, index) => "Gears, from the idler"
+    :mesh => "Gears, shared axle"
+  }
+}
+
+pub fn stage_detail(stage: Stage) -> Text {
+  "{stage.driver} drives {stage.driven}, {if stage.link == :open_belt { "same way" } else { "reverses" }}"
 }

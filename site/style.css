@@ -154,6 +154,7 @@ h1 {
 .ledger table { font-size: 0.98rem; background: none; }
 .ledger :is(th, td) { height: auto; padding: 0.25rem 0.35rem; border-color: var(--rule); }
 .ledger th { background: none; color: var(--faded-ink); font-size: 0.78rem; font-weight: 400; letter-spacing: 0.1em; text-transform: uppercase; }
+.ledger tr:has(.blamed) td { background: rgb(200 60 30 / 0.1); }
 .ledger .stage-ratio { font-weight: 700; }
 
 /* The look fills a slider up to its thumb, which would mislead on one that starts in the middle. */

@@ -6,6 +6,7 @@ g { --size: var(--unit); }
 }
 
 .white { color: var(--chalk); }
+.red { color: var(--red-chalk); }
 .blue { color: var(--blue-chalk); }
 
 path { fill: none; stroke-linecap: round; stroke-linejoin: round; }

@@ -1,6 +1,6 @@
 // What's drawn in chalk around the machine: the crank's arrow, and the dial round the last wheel.
 import ./plane { Spot, polar, rotation }
-import ./scene { DrawnWheel, Scene }
+import ./scene { DrawnStage, Scene }
 
 // The path of an arc or a spiral. `radius_at` is given how far round it has gone so far.
 fn sweep_path(from: F64, turns: F64, radius_at: fn(F64) -> F64) -> Text {
@@ -102,4 +102,15 @@ pub view MeetingPoint(scene: Scene, is_met: Bool) {
     <circle class="ring" r={4.0 + 1.5 * scene.unit}/>
     if is_met { <circle class="beacon" r={4.0 + 3.5 * scene.unit}/> }
   </g>
+}
+
+// Red chalk round both wheels of the stage that's blamed.
+pub view BlameRings(stage: DrawnStage, unit: F64) {
+  for wheel in [stage.driver, stage.driven] key wheel.axle {
+    <g class="red" transform="translate({wheel.center.svg()})">
+      <Line
+        path={sweep_path(0.6, 1.06, gone => F64(wheel.teeth) + 2.0 + (0.4 + 0.6 * gone) * unit)}
+      />
+    </g>
+  }
 }

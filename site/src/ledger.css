@@ -1,4 +1,5 @@
 .callout { --tag-ink: var(--ink); --tag-paper: var(--paper); }
+.callout.blamed { --tag-ink: #6d1707; --tag-paper: var(--red-chalk); }
 .leader { stroke: var(--tag-paper); stroke-width: calc(0.2 * var(--unit)); }
 .anchor { fill: var(--tag-paper); stroke: #10201f; stroke-width: calc(0.15 * var(--unit)); }
 .tag rect { fill: var(--tag-paper); stroke: rgb(0 0 0 / 0.5); stroke-width: 0.2; }
@@ -25,6 +26,9 @@ small { color: var(--faded-ink); font-size: 0.84rem; }
   font-size: 0.9rem;
   font-weight: 700;
 }
+
+.stage.blamed { color: var(--red-ink); }
+.blamed .stage-number { background: var(--red-ink); }
 
 @media (prefers-reduced-motion: no-preference) {
   .callout, .stage { animation: appear 0.35s; }

@@ -7,18 +7,22 @@ import ./train { Stage }
 import ./wording
 
 // Only the first `shown` stages are tagged.
-pub view Tags(scene: Scene, stages: List<Stage>, shown: Int) {
+pub view Tags(scene: Scene, stages: List<Stage>, shown: Int, blamed: Int?) {
   live spots = tag_spots.choose(scene)
 
   for i in 0..shown {
     anchor = scene.stages[i].anchor()
-    <g class="callout">
+    <g class="callout" class.blamed={blamed == i}>
       <path class="leader" d="M {anchor.svg()} L {@spots[i].svg()}"/>
       <circle class="anchor" cx={anchor.x} cy={anchor.y} r={0.5 * scene.unit}/>
     </g>
   }
   for i in 0..shown {
-    <g class="callout" transform="translate({@spots[i].svg()}) scale({scene.unit})">
+    <g
+      class="callout"
+      class.blamed={blamed == i}
+      transform="translate({@spots[i].svg()}) scale({scene.unit})"
+    >
       <g class="tag">
         <rect x="-6" y="-2.2" width="12" height="4.4" rx="2.2"/>
         <circle cx="-3.8" r="1.65"/>
@@ -43,7 +47,7 @@ fn line_for(stages: [Stage], index: Int) -> Line {
   }
 }
 
-pub view Ledger(stages: List<Stage>, shown: Int) {
+pub view Ledger(stages: List<Stage>, shown: Int, blamed: Int?) {
   live lines = List.filled_by(shown, index => line_for(stages, index))
   live columns = [
     data_table.column("name", "Stage", sortable: false),
@@ -55,7 +59,7 @@ pub view Ledger(stages: List<Stage>, shown: Int) {
   <data_table.Table table={@table} label="Stages" class="ledger" cards={false}>
     view cell(line, field) {
       if field == "name" {
-        <div class="stage">
+        <div class="stage" class.blamed={blamed == line.number - 1}>
           <span class="stage-number">"{line.number}"</span>
           <span class="stage-name">{line.name}</span>
           <small>{line.detail}</small>

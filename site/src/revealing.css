@@ -24,5 +24,13 @@
 .figures dd { font-size: 1.12rem; font-weight: 600; }
 .guessed { color: var(--blue-ink); }
 
+.finding {
+  padding: 0.5rem 0.7rem;
+  border-left: 3px solid var(--red-ink);
+  background: rgb(200 60 30 / 0.08);
+  font-size: 0.98rem;
+  line-height: 1.32;
+}
+
 .by-hand { --thumb-color: var(--red-ink); display: flex; align-items: center; gap: 0.6rem; margin-top: auto; }
 .by-hand button { flex: none; }

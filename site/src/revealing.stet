@@ -2,7 +2,8 @@
 import icons { Icon }
 import math { pi }
 import ./bench { Bench }
-import ./chalk { CrankArrow, DialFace, GuessTrail, MeetingPoint, ToothTrail }
+import ./chalk { BlameRings, CrankArrow, DialFace, GuessTrail, MeetingPoint, ToothTrail }
+import ./finding
 import ./ledger { Ledger, Tags }
 import ./ratio { Ratio }
 import ./scene { Scene }
@@ -36,6 +37,8 @@ pub view Revealing(attempt: Attempt, onward: Str, on.leave) {
     max((@step * @stages.size).ceil_div(@last_step), 1)
   }
 
+  live blamed = if @is_judged { attempt.suspects().first()?.stage } else { none }
+
   action run() {
     restart if running
 
@@ -67,11 +70,14 @@ pub view Revealing(attempt: Attempt, onward: Str, on.leave) {
 
   // The Enter that gave the guess may still be held down, and mustn't leave the screen.
   <main tabindex="-1" autofocus on.keydown.enter={if event.repeat { event.prevent_default() }}>
-    <div class="slate"><RunningBench attempt={attempt} cranked={@cranked} shown={@shown}/></div>
+    <div class="slate">
+      <RunningBench attempt={attempt} cranked={@cranked} shown={@shown} blamed={@blamed}/>
+    </div>
     <section class="ticket">
       <Verdict attempt={attempt} is_judged={@is_judged} on.skip={stop_at(@last_step)}/>
       <Figures attempt={attempt} cranked={@cranked} is_judged={@is_judged}/>
-      <Ledger stages={@stages} shown={@shown}/>
+      if @is_judged and finding.explain(attempt) is some(words) { <p class="finding">{words}</p> }
+      <Ledger stages={@stages} shown={@shown} blamed={@blamed}/>
       <div class="by-hand">
         <input
           type="range"
@@ -98,11 +104,14 @@ pub view Revealing(attempt: Attempt, onward: Str, on.leave) {
   </main>
 }
 
-view RunningBench(attempt: Attempt, cranked: Ratio, shown: Int) {
+view RunningBench(attempt: Attempt, cranked: Ratio, shown: Int, blamed: Int?) {
   live scene = Scene.of(attempt.round.puzzle)
   live turns = cranked.to_float()
 
   <Bench scene={@scene} turns={@turns} aria-label="The machine, running">
+    if blamed is some(stage) {
+      <BlameRings stage={@scene.stages[stage]} unit={@scene.unit}/>
+    }
     <CrankArrow scene={@scene}/>
     if attempt.round.puzzle.question == :travel {
       <DialFace scene={@scene}/>
@@ -113,7 +122,12 @@ view RunningBench(attempt: Attempt, cranked: Ratio, shown: Int) {
     } else {
       <MeetingPoint scene={@scene} is_met={cranked.top == 0 or cranked == attempt.answer()}/>
     }
-    <Tags scene={@scene} stages={attempt.round.puzzle.machine.stages} shown={shown}/>
+    <Tags
+      scene={@scene}
+      stages={attempt.round.puzzle.machine.stages}
+      shown={shown}
+      blamed={blamed}
+    />
   </Bench>
 }
 

@@ -8,6 +8,7 @@ import ./ledger { Ledger, Tags }
 import ./ratio { Ratio }
 import ./scene { Scene }
 import ./shift { Attempt, round_count }
+import ./timeline { Timeline }
 import ./wording
 
 // The crank stops at whole steps, which is what its slider needs.
@@ -77,6 +78,9 @@ pub view Revealing(attempt: Attempt, onward: Str, on.leave) {
       <Verdict attempt={attempt} is_judged={@is_judged} on.skip={stop_at(@last_step)}/>
       <Figures attempt={attempt} cranked={@cranked} is_judged={@is_judged}/>
       if @is_judged and finding.explain(attempt) is some(words) { <p class="finding">{words}</p> }
+      if attempt.round.puzzle.question == :meeting {
+        <Timeline attempt={attempt} cranked={@cranked}/>
+      }
       <Ledger stages={@stages} shown={@shown} blamed={@blamed}/>
       <div class="by-hand">
         <input

@@ -60,7 +60,7 @@ h1 {
   font-weight: 500;
 }
 
-.workshop > main {
+main {
   display: grid;
   grid-template-columns: minmax(0, 1fr) clamp(20rem, 29vw, 26rem);
   grid-template-rows: minmax(0, 1fr);
@@ -156,6 +156,15 @@ h1 {
 .ledger th { background: none; color: var(--faded-ink); font-size: 0.78rem; font-weight: 400; letter-spacing: 0.1em; text-transform: uppercase; }
 .ledger tr:has(.blamed) td { background: rgb(200 60 30 / 0.1); }
 .ledger .stage-ratio { font-weight: 700; }
+.day-book td { padding-block: 0.45rem; }
+.day-book td.guess { color: var(--blue-ink); }
+.day-book .remark { padding-left: 1.4rem; }
+.day-book td.earned { font-weight: 700; }
+
+@media (max-width: 40rem) {
+  .day-book .remark { display: none; }
+  .ledger th { letter-spacing: 0; }
+}
 
 /* The look fills a slider up to its thumb, which would mislead on one that starts in the middle. */
 .ticket input[type="range"] {
@@ -197,7 +206,7 @@ h1 {
   .workshop { gap: 0.4rem; padding: 0.4rem 0.5rem 0.5rem; }
   .workshop > header { flex-wrap: wrap; gap: 0 0.6rem; padding-inline: 0.25rem; }
   h1 { font-size: 1.15rem; }
-  .workshop > main { grid-template: min(80vw, 42dvh) minmax(0, 1fr) / minmax(0, 1fr); gap: 0.6rem; }
+  main { grid-template: min(80vw, 42dvh) minmax(0, 1fr) / minmax(0, 1fr); gap: 0.6rem; }
   .slate { border-width: 5px; }
   .ticket { gap: 0.55rem; }
   .ticket h2 { font-size: 1.25rem; }
@@ -207,7 +216,7 @@ h1 {
 @media (max-height: 32rem) and (orientation: landscape) {
   :root { --ticket-padding: 0.6rem; --font-size: 14px; }
   .workshop { min-height: 0; gap: 0.3rem; padding: 0.2rem 0.6rem 0.6rem; }
-  .workshop > main { gap: 0.6rem; }
+  main { gap: 0.6rem; }
   .ticket { gap: 0.4rem; }
   .ticket h2 { font-size: 1.15rem; }
 }

@@ -1,6 +1,7 @@
 import ./asking { Asking }
 import ./game
 import ./revealing { Revealing }
+import ./summary { Summary }
 import ./welcome { Welcome }
 
 view Page() {
@@ -9,6 +10,7 @@ view Page() {
       <h1>"Where the Chalk Marks Meet"</h1>
     </header>
     match game.screen {
+      :summary => <Summary shift={game.shift}/>
       :welcome => <Welcome/>
       :asking(round) => <Asking
         key={round.lesson}
@@ -19,7 +21,7 @@ view Page() {
       :revealing(attempt) => <Revealing
         key={attempt.round.lesson}
         attempt={attempt}
-        onward="Next round"
+        onward={if game.shift.is_over() { "See the day book" } else { "Next round" }}
         on.leave={game.go_on()}
       />
     }

@@ -1,17 +1,21 @@
 // The shift that's being played, and the screen that's showing.
+import browser
 import router
 import ./ratio { Ratio }
 import ./shift { Attempt, BenchNumber, Round, Shift, last_bench }
 
-pub type Screen = welcome | asking(Round) | revealing(Attempt)
+pub type Screen = welcome | asking(Round) | revealing(Attempt) | summary
 
 pub var screen = Screen.welcome
 pub var shift = Shift(1, true)
 
-// The bench that a friend's link names.
-pub live invitation = bench_named(router.query("bench") else "")
+// The bench that a friend's link names. It's good for one whole shift.
+pub var invitation = bench_named(router.query("bench") else "")
 
 fn bench_named(text: Str) -> BenchNumber? { BenchNumber.of(try text.to_int()) }
+
+// The page's own address, without any bench.
+pub fn page_address() -> Text { "{window.location.origin}{window.location.pathname}" }
 
 pub fn start(is_timed: Bool = true) {
   @shift = Shift(@invitation else (1 + Random.below(last_bench)), is_timed)
@@ -19,7 +23,7 @@ pub fn start(is_timed: Bool = true) {
 }
 
 pub fn go_on() {
-  @screen = if @shift.next_round() is some(round) { :asking(round) } else { :welcome }
+  @screen = if @shift.next_round() is some(round) { :asking(round) } else { :summary }
 }
 
 pub fn answer(guess: Ratio?) {
@@ -27,4 +31,7 @@ pub fn answer(guess: Ratio?) {
   attempt = Attempt { round, guess }
   @shift.record(attempt)
   @screen = :revealing(attempt)
+  if @shift.is_over() { @invitation = none }
 }
+
+pub fn look_back(index: Int) { @screen = :revealing(@shift.attempts[index]) }

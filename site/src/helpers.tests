@@ -43,3 +43,12 @@ pub fn guess_meeting(tab: BrowserTab, turns: Int) {
   tab.click("Turn the crank")
   tab.click("Skip")
 }
+
+// Plays all ten rounds. They earn 100, 0, 0, 100, 90, 100, 42, 20, 100 and 70 points, or 622 in
+// all.
+pub fn play_shift(tab: BrowserTab) {
+  for i, guess in [-67, -125, 150, 3, 108, -104, 3, -87, 3, 60] {
+    if i is 3 | 6 | 8 { guess_meeting(tab, guess) } else { guess_travel(tab, guess) }
+    tab.click(if i < 9 { "Next round" } else { "See the day book" })
+  }
+}

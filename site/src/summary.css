@@ -1,0 +1,34 @@
+main.summary {
+  grid-template: auto / minmax(17rem, 21rem) minmax(0, 43rem);
+  place-content: safe center;
+  overflow-y: auto;
+}
+
+.result { text-align: center; }
+.result > h2 { font-size: 1.9rem; }
+.result > footer { position: static; margin-top: auto; }
+.rounds { padding-bottom: var(--ticket-padding); }
+.rounds hgroup p, .shared, .best { color: var(--faded-ink); font-size: 0.92rem; overflow-wrap: anywhere; }
+button.link { min-height: 0; color: var(--red-ink); font-size: inherit; text-align: left; }
+
+.medal { display: grid; place-items: center; align-self: center; width: 11.5rem; }
+.medal > * { grid-area: 1 / 1; }
+.medal svg { width: 100%; filter: drop-shadow(1px 3px 3px rgb(60 35 0 / 0.4)); }
+.medal path { fill: #cfa245; stroke: #6b4716; stroke-width: 0.3; }
+.medal circle { fill: #f0d690; stroke: #84591c; stroke-width: 0.4; }
+.total { position: relative; }
+.total strong { display: block; font-size: 3.2rem; line-height: 1; }
+
+@media (prefers-reduced-motion: no-preference) {
+  .medal path { animation: turn 60s linear infinite; }
+}
+
+@keyframes turn {
+  to { rotate: 1turn; }
+}
+
+@media (max-width: 52rem) {
+  main.summary { grid-template: max-content max-content / minmax(0, 1fr); }
+  .medal { width: 9rem; }
+  .total strong { font-size: 2.5rem; }
+}

@@ -44,22 +44,6 @@ body {
   background: none;
 }
 
-.workshop > header {
-  display: flex;
-  align-items: center;
-  gap: 0.5rem 1.25rem;
-  min-height: 2.4rem;
-  color: var(--chalk);
-}
-
-h1 {
-  margin: 0 auto 0 0;
-  color: var(--brass);
-  font-size: 1.55rem;
-  font-style: italic;
-  font-weight: 500;
-}
-
 main {
   display: grid;
   grid-template-columns: minmax(0, 1fr) clamp(20rem, 29vw, 26rem);
@@ -204,8 +188,6 @@ main {
 @media (max-width: 52rem) and (orientation: portrait) {
   :root { --ticket-padding: 0.8rem; --font-size: 16px; }
   .workshop { gap: 0.4rem; padding: 0.4rem 0.5rem 0.5rem; }
-  .workshop > header { flex-wrap: wrap; gap: 0 0.6rem; padding-inline: 0.25rem; }
-  h1 { font-size: 1.15rem; }
   main { grid-template: min(80vw, 42dvh) minmax(0, 1fr) / minmax(0, 1fr); gap: 0.6rem; }
   .slate { border-width: 5px; }
   .ticket { gap: 0.55rem; }

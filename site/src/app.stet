@@ -1,14 +1,14 @@
+import widgets/dialog
 import ./asking { Asking }
 import ./game
+import ./masthead { Masthead }
 import ./revealing { Revealing }
 import ./summary { Summary }
 import ./welcome { Welcome }
 
 view Page() {
   <div class="workshop light">
-    <header>
-      <h1>"Where the Chalk Marks Meet"</h1>
-    </header>
+    <Masthead/>
     match game.screen {
       :summary => <Summary shift={game.shift}/>
       :welcome => <Welcome/>
@@ -22,8 +22,10 @@ view Page() {
         key={attempt.round.lesson}
         attempt={attempt}
         onward={if game.shift.is_over() { "See the day book" } else { "Next round" }}
+        on.verdict={game.show_verdict()}
         on.leave={game.go_on()}
       />
     }
+    <dialog.ConfirmDialog/>
   </div>
 }

@@ -1,4 +1,5 @@
 import test_tabs { css, open_tab, wait }
+import ./helpers { guess_travel, pass_rounds, play_shift, start_shift, text_of }
 
 with test_tabs
 
@@ -8,4 +9,63 @@ test "a machine turns on the first screen" {
   before = tab.attribute(css(".arm"), "d")
   wait(1s)
   expect tab.attribute(css(".arm"), "d") != before
+}
+
+test "a link names a bench, and one that makes no sense is ignored" {
+  expect text_of(open_tab("/?bench=42"), ".note") == "You've been challenged to bench No. 42."
+  tab = open_tab("/?bench={each("0", "10000", "-3", "x", "")}")
+  expect text_of(tab, ".note") == ""
+  tab.click("Start a shift")
+  expect text_of(tab, ".eyebrow") == "Round 1 of 10"
+}
+
+test "the score at the top waits for the verdict" {
+  tab = start_shift()
+  tab.type("Your guess", "-50")
+  tab.click("Turn the crank")
+  expect text_of(tab, ".score") == "0 points" and tab.count(css(".pip.due")) == 10
+  tab.click("Skip")
+  tab.click("Next round")
+  guess_travel(tab, 125)
+  expect text_of(tab, ".score") == "160 points"
+  expect [".short", ".spot_on", ".due"].map(kind => tab.count(css(".pip{kind}"))) == [1, 1, 8]
+}
+
+test "leaving a shift asks first, and the next one starts afresh" {
+  tab = start_shift()
+  guess_travel(tab, -67)
+  tab.click("Back to the start")
+  tab.click("Stay")
+  expect text_of(tab, ".verdict") == "Spot on"
+  tab.click("Back to the start")
+  tab.click("Leave")
+  tab.click("Start a shift")
+  expect text_of(tab, ".score") == "0 points" and text_of(tab, ".eyebrow") == "Round 1 of 10"
+}
+
+test "the clock stops when its round is left" {
+  tab = start_shift()
+  tab.click("Back to the start")
+  wait(20s)
+  expect tab.is_visible("Start a shift")
+}
+
+test "the best shift is remembered, and a worse one doesn't replace it" {
+  tab = start_shift()
+  play_shift(tab)
+  expect text_of(tab, ".best") == "Your best against the clock is 622."
+  tab.click("Start another shift")
+  pass_rounds(tab, 9)
+  guess_travel(tab, 300)
+  tab.click("See the day book")
+  expect text_of(tab, ".result .eyebrow") != "Bench No. 42"
+  tab.visit("/")
+  expect text_of(tab, ".note") == "Your best is 622 of 1000."
+}
+
+test "practice sets no record" {
+  tab = start_shift(button: "Practice without the clock")
+  play_shift(tab)
+  expect text_of(tab, ".result .eyebrow") == "Bench No. 42 · Practice"
+    and text_of(tab, ".best") == ""
 }

@@ -2,12 +2,16 @@
 import browser
 import router
 import ./ratio { Ratio }
+import ./saved
 import ./shift { Attempt, BenchNumber, Round, Shift, last_bench }
 
 pub type Screen = welcome | asking(Round) | revealing(Attempt) | summary
 
 pub var screen = Screen.welcome
 pub var shift = Shift(1, true)
+
+// How many of the shift's attempts have had their verdict shown.
+pub var judged_count = 0
 
 // The bench that a friend's link names. It's good for one whole shift.
 pub var invitation = bench_named(router.query("bench") else "")
@@ -19,6 +23,7 @@ pub fn page_address() -> Text { "{window.location.origin}{window.location.pathna
 
 pub fn start(is_timed: Bool = true) {
   @shift = Shift(@invitation else (1 + Random.below(last_bench)), is_timed)
+  @judged_count = 0
   go_on()
 }
 
@@ -31,7 +36,16 @@ pub fn answer(guess: Ratio?) {
   attempt = Attempt { round, guess }
   @shift.record(attempt)
   @screen = :revealing(attempt)
-  if @shift.is_over() { @invitation = none }
+  if @shift.is_over() { finish() }
 }
 
+fn finish() {
+  @invitation = none
+  if @shift.is_timed { saved.note_total(@shift.total()) }
+}
+
+pub fn show_verdict() { @judged_count = @shift.attempts.size }
+
 pub fn look_back(index: Int) { @screen = :revealing(@shift.attempts[index]) }
+
+pub fn leave() { @screen = :welcome }

@@ -24,7 +24,7 @@ fn run_ms(attempt: Attempt) -> F64 {
 }
 
 // `onward` names the button that leaves this screen.
-pub view Revealing(attempt: Attempt, onward: Str, on.leave) {
+pub view Revealing(attempt: Attempt, onward: Str, on.verdict, on.leave) {
   var step = 0
   var is_judged = false
   live last_step = crank_turns(attempt) * steps_per_turn
@@ -40,6 +40,11 @@ pub view Revealing(attempt: Attempt, onward: Str, on.leave) {
 
   live blamed = if @is_judged { attempt.suspects().first()?.stage } else { none }
 
+  fn judge() {
+    @is_judged = true
+    on.verdict()
+  }
+
   action run() {
     restart if running
 
@@ -52,21 +57,22 @@ pub view Revealing(attempt: Attempt, onward: Str, on.leave) {
       @step = (eased * F64(@last_step)).round().to_int_clamped(0, @last_step)
     }
 
-    @is_judged = true
+    judge()
   }
 
   fn stop_at(chosen: Int) {
     run.stop()
     @step = chosen
-    @is_judged = true
+    judge()
   }
 
   task begin {
-    if Window.matches_media("(prefers-reduced-motion: reduce)") {
-      stop_at(@last_step)
-    } else {
-      run()
-    }
+    if not Window.matches_media("(prefers-reduced-motion: reduce)") { return run() }
+
+    // The pause keeps a double click from landing on the button that leaves.
+    @step = @last_step
+    await sleep(700ms)
+    judge()
   }
 
   // The Enter that gave the guess may still be held down, and mustn't leave the screen.

@@ -6,6 +6,7 @@ import ./game
 import ./outlines
 import ./puzzle { Question }
 import ./ratio { Ratio }
+import ./saved
 import ./scoring
 import ./shift { Attempt, Shift, best_total }
 import ./wording
@@ -42,6 +43,9 @@ pub view Summary(shift: Shift) {
       </p>
       <Medal total={shift.total()}/>
       <h2>{scoring.rank(shift.total())}</h2>
+      if saved.best_total is some(best) {
+        <p class="best">"Your best against the clock is {best}."</p>
+      }
       <footer>
         <button class="primary" on.click={game.start(is_timed: true)}>
           if shift.is_timed { "Start another shift" } else { "Start a shift against the clock" }

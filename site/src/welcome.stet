@@ -1,8 +1,11 @@
 // The first screen, where a machine idles beside the rules of the game.
 import ./bench { Bench }
+import ./crib { Crib }
 import ./game
 import ./generator
+import ./saved
 import ./scene { Scene }
+import ./shift { best_total }
 
 const showpiece_seed = 3
 const seconds_per_turn = 9.0
@@ -31,9 +34,15 @@ pub view Welcome() {
     <section class="ticket">
       <h2>"One turn of the crank. Where does the chalk go?"</h2>
       <p>
-        "There's no time to count the teeth. Size up the wheels, mind the crossed belts, and make your guess. Then the machine runs, and shows where you may have gone astray."
+        "Ten machines, and no time to count their teeth. Judge each by the sizes of its wheels. Then watch it run, and see which stage may have fooled you."
       </p>
+      <Crib/>
       <footer>
+        if game.invitation is some(number) {
+          <p class="note invitation">"You've been challenged to bench No. {number}."</p>
+        } else if saved.best_total is some(best) {
+          <p class="note">"Your best is {best} of {best_total}."</p>
+        }
         <button class="primary" autofocus on.click={game.start(is_timed: true)}>
           "Start a shift"
         </button>

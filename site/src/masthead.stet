@@ -1,0 +1,55 @@
+// The bar across the top: the title, how the shift is going, and the way out.
+import icons { Icon }
+import widgets/dialog
+import ./game
+import ./shift { round_count }
+
+pub view Masthead() {
+  fn leave() {
+    has_progress = not game.shift.attempts.is_empty() and not game.shift.is_over()
+    if has_progress
+        and not await dialog.confirm(
+          "Leave this shift?",
+          detail: "Its score will be lost.",
+          accept: "Leave",
+          decline: "Stay",
+        ) {
+      return
+    }
+
+    game.leave()
+  }
+
+  <header>
+    <h1>"Where the Chalk Marks Meet"</h1>
+    if game.screen is not :welcome {
+      <Progress/>
+      <button
+        class="ghost icon"
+        aria-label="Back to the start"
+        title="Back to the start"
+        on.click={await leave()}
+      >
+        <Icon name={icons.house}/>
+      </button>
+    }
+  </header>
+}
+
+// A round isn't counted here until its machine has run, so that the verdict isn't given away.
+view Progress() {
+  live judged = game.shift.attempts[..game.judged_count]
+
+  <div class="progress">
+    <div class="pips" aria-hidden="true">
+      for i in 0..round_count {
+        if @judged.get(i) is some(attempt) {
+          <span class="pip {attempt.grade().name}"></span>
+        } else {
+          <span class="pip due"></span>
+        }
+      }
+    </div>
+    <p class="score">{@judged.sum(attempt => attempt.points()).with_noun("point", "points")}</p>
+  </div>
+}

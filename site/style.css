@@ -55,6 +55,8 @@ main {
 /* The slate that the machine is mounted on. */
 .slate {
   position: relative;
+  display: flex;
+  flex-direction: column;
   border: 9px solid #6b4526;
   border-color: #805631 #58371d #472b16 #734b29;
   border-radius: 10px;
@@ -79,12 +81,23 @@ main {
   rotate: -2deg;
 }
 
-.bench {
-  position: absolute;
-  inset: 0;
-  width: 100%;
-  height: 100%;
-  user-select: none;
+.bench { flex: 1 1 0; width: 100%; min-height: 0; user-select: none; }
+
+/* A strip along the bottom of the slate, for a hint or a control. */
+.ledge {
+  display: flex;
+  flex: none;
+  align-items: center;
+  justify-content: center;
+  gap: 0.9rem;
+  height: 2.9rem;
+  margin: 0;
+  padding: 0 1rem;
+  background: rgb(0 0 0 / 0.2);
+  color: #c9d3cd;
+  font-style: italic;
+  line-height: 1.1;
+  text-align: center;
 }
 
 .bench.windable { cursor: grab; touch-action: none; }
@@ -92,6 +105,7 @@ main {
 
 /* The paper job ticket beside it. */
 .ticket {
+  position: relative;
   display: flex;
   flex-direction: column;
   gap: 0.85rem;
@@ -111,6 +125,8 @@ main {
 .ticket h2 { font-size: 1.6rem; font-weight: 600; line-height: 1.15; }
 
 .ticket > footer button { min-height: 2.7rem; font-size: 1.05rem; }
+.ticket > footer button:not(.primary) { background: #e5d6b2; color: var(--ink); }
+.ticket > footer button:not(.primary):hover { background: #dbc99e; }
 
 .eyebrow {
   color: var(--faded-ink);
@@ -122,19 +138,20 @@ main {
 .ticket > header { display: flex; align-items: center; justify-content: space-between; gap: 1rem; }
 
 /* The main button stays in view when the ticket has to scroll. */
-.ticket > footer {
+:where(.ticket) > footer {
   position: sticky;
   bottom: 0;
   order: 2;
   display: grid;
   gap: 0.5rem;
-  margin: -0.5rem -0.4rem 0;
+  margin: auto -0.4rem 0;
   padding: 0.5rem 0.4rem var(--ticket-padding);
   background: linear-gradient(transparent, var(--paper) 0.5rem);
 }
 
 /* Tables are ruled straight onto the paper. */
-.ledger { --row-background: transparent; border: 0; border-radius: 0; background: none; box-shadow: none; }
+.ledger { border: 0; border-radius: 0; background: none; box-shadow: none; }
+.ledger tr { --row-background: transparent; }
 .ledger table { font-size: 0.98rem; background: none; }
 .ledger :is(th, td) { height: auto; padding: 0.25rem 0.35rem; border-color: var(--rule); }
 .ledger th { background: none; color: var(--faded-ink); font-size: 0.78rem; font-weight: 400; letter-spacing: 0.1em; text-transform: uppercase; }
@@ -142,31 +159,31 @@ main {
 .ledger .stage-ratio { font-weight: 700; }
 .day-book td { padding-block: 0.45rem; }
 .day-book td.guess { color: var(--blue-ink); }
-.day-book .remark { padding-left: 1.4rem; }
+.day-book tr > :nth-child(4) { padding-left: 1.4rem; }
 .day-book td.earned { font-weight: 700; }
 
 @media (max-width: 40rem) {
-  .day-book .remark { display: none; }
+  .day-book tr > :nth-child(4) { display: none; }
   .ledger th { letter-spacing: 0; }
 }
 
 /* The look fills a slider up to its thumb, which would mislead on one that starts in the middle. */
-.ticket input[type="range"] {
+main input[type="range"] {
   width: 100%;
   height: 1.9rem;
   margin: 0;
   padding: 0;
   border: 0;
   appearance: none;
-  background: linear-gradient(var(--faded-ink) 0 0) center / 100% 3px no-repeat;
+  background: linear-gradient(var(--track-color, var(--faded-ink)) 0 0) center / 100% 3px no-repeat;
   cursor: pointer;
 }
 
-.ticket input[type="range"]::-webkit-slider-runnable-track { height: auto; background: none; }
-.ticket input[type="range"]::-moz-range-track { background: none; }
-.ticket input[type="range"]::-moz-range-progress { background: none; }
+main input[type="range"]::-webkit-slider-runnable-track { height: auto; background: none; }
+main input[type="range"]::-moz-range-track { background: none; }
+main input[type="range"]::-moz-range-progress { background: none; }
 
-.ticket input[type="range"]::-webkit-slider-thumb {
+main input[type="range"]::-webkit-slider-thumb {
   margin: 0;
   border: 0;
   box-shadow: none;
@@ -177,7 +194,7 @@ main {
   background: var(--thumb-color, var(--blue-ink));
 }
 
-.ticket input[type="range"]::-moz-range-thumb {
+main input[type="range"]::-moz-range-thumb {
   width: 1.25rem;
   height: 1.25rem;
   border: 0;
@@ -186,10 +203,12 @@ main {
 }
 
 @media (max-width: 52rem) and (orientation: portrait) {
-  :root { --ticket-padding: 0.8rem; --font-size: 16px; }
+  :root { --ticket-padding: 0.75rem; --font-size: 16px; }
   .workshop { gap: 0.4rem; padding: 0.4rem 0.5rem 0.5rem; }
-  main { grid-template: min(80vw, 42dvh) minmax(0, 1fr) / minmax(0, 1fr); gap: 0.6rem; }
+  main { grid-template: min(86vw, 44dvh) minmax(0, 1fr) / minmax(0, 1fr); gap: 0.6rem; }
   .slate { border-width: 5px; }
+  .slate::after { display: none; }
+  .ledge { height: 2.1rem; padding: 0 0.6rem; font-size: 0.85rem; }
   .ticket { gap: 0.55rem; }
   .ticket h2 { font-size: 1.25rem; }
 }
@@ -199,6 +218,7 @@ main {
   :root { --ticket-padding: 0.6rem; --font-size: 14px; }
   .workshop { min-height: 0; gap: 0.3rem; padding: 0.2rem 0.6rem 0.6rem; }
   main { gap: 0.6rem; }
+  .ledge { height: 2.1rem; }
   .ticket { gap: 0.4rem; }
   .ticket h2 { font-size: 1.15rem; }
 }

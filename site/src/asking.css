@@ -21,14 +21,14 @@
 }
 
 .scale span { width: 2rem; text-align: center; }
-.hint { padding-top: 0.6rem; color: var(--faded-ink); font-size: 0.9rem; text-align: center; }
 
 .turn-picker { display: grid; grid-template-columns: repeat(6, minmax(0, 1fr)); gap: 0.35rem; }
 
 .turn-picker label {
   position: relative;
-  display: grid;
-  place-items: center;
+  display: flex;
+  align-items: center;
+  justify-content: center;
   height: 2.6rem;
   border: 1px solid #ab9770;
   border-radius: var(--radius);
@@ -41,6 +41,8 @@
 .turn-picker label:has(:focus-visible) { outline: 2px solid var(--blue-ink); outline-offset: 2px; }
 .turn-picker label.chosen { border-color: var(--blue-ink); background: var(--blue-ink); color: #fff; }
 
+footer { margin-top: -0.3rem; }
+
 .tip {
   padding: 0.1rem 0 0.1rem 0.8rem;
   border-left: 3px solid var(--rule);
@@ -51,6 +53,12 @@
 @media (max-width: 52rem) {
   .prompt { font-size: 1rem; }
   .readout { font-size: 1.25rem; }
-  .hint { display: none; }
   .tip { order: 1; font-size: 0.95rem; }
+}
+
+/* The crib is only shown where there's room to spare. */
+.reminder { display: none; margin-top: auto; }
+
+@media (min-width: 52.01rem) and (min-height: 52rem) {
+  .reminder { display: block; }
 }

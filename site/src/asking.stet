@@ -2,6 +2,7 @@
 import ./bench { Bench }
 import ./chalk { CrankArrow, DialFace, GuessTrail, MeetingPoint }
 import ./countdown { Countdown }
+import ./crib { Crib }
 import ./entry { dial_end, notches_per_turn }
 import ./plane { Spot }
 import ./puzzle { latest_meeting, most_travel }
@@ -39,6 +40,7 @@ pub view Asking(round: Round, is_timed: Bool, on.answer: Ratio?) {
           <MeetingPoint scene={@scene} is_met={true}/>
         </Bench>
       }
+      <p class="ledge">{wording.how_to_answer(@question)}</p>
     </div>
     <section class="ticket">
       <header>
@@ -52,6 +54,7 @@ pub view Asking(round: Round, is_timed: Bool, on.answer: Ratio?) {
       </header>
       <p class="prompt">{wording.prompt(@question)}</p>
       <p class="tip">{round.lesson.tip}</p>
+      <div class="reminder"><Crib/></div>
       <output class="readout" class.blank={@guess is none}>{@readout}</output>
       if @question == :travel {
         <TravelSlider notches={edit @notches} readout={@readout}/>
@@ -119,9 +122,6 @@ view TravelSlider(edit notches: Int, readout: Text) {
         </span>
       }
     </div>
-    <p class="hint">
-      "Drag the blue chalk round the last wheel, or use the slider or the arrow keys."
-    </p>
   </div>
 }
 

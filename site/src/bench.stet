@@ -1,5 +1,5 @@
 // The picture of a machine on its slate.
-import ./hardware { Arbor, Belt, Crank, Wheel, WheelShadow }
+import ./hardware { Arbor, Belt, ChalkDust, Crank, Wheel, WheelShadow }
 import ./scene { DrawnStage, Scene }
 
 // Draws the machine after `turns` of the crank, and then `children` over it.
@@ -7,6 +7,7 @@ pub view Bench(scene: Scene, turns: F64, children: view(), ...svg) {
   live levels = Set.of(scene.stages.map(stage => stage.driver.level).sorted())
 
   <svg class="bench" viewBox={scene.frame.view_box()} role="img" style.--unit="{scene.unit}px" ...>
+    <ChalkDust/>
     for level in @levels {
       <Level stages={scene.stages.filter(stage => stage.driver.level == level)} turns={turns}/>
     }

@@ -72,7 +72,6 @@ pub view GuessTrail(scene: Scene, turns: F64, has_handle: Bool) {
     </g>
     if has_handle and turns == 0.0 {
       <circle class="beacon" cy={-@radius} r={3.0 * scene.unit}/>
-      <text y={-@radius - 4.6 * scene.unit}>"drag me round"</text>
     }
   </g>
 }
@@ -104,13 +103,14 @@ pub view MeetingPoint(scene: Scene, is_met: Bool) {
   </g>
 }
 
-// Red chalk round both wheels of the stage that's blamed.
+// Red chalk round both wheels of the stage that's blamed. It leaves off where they face each other.
 pub view BlameRings(stage: DrawnStage, unit: F64) {
-  for wheel in [stage.driver, stage.driven] key wheel.axle {
+  live heading = (stage.driven.center - stage.driver.center).angle()
+
+  for i, wheel in [stage.driver, stage.driven] key i {
+    facing = @heading + 0.5 * F64(i)
     <g class="red" transform="translate({wheel.center.svg()})">
-      <Line
-        path={sweep_path(0.6, 1.06, gone => F64(wheel.teeth) + 2.0 + (0.4 + 0.6 * gone) * unit)}
-      />
+      <Line path={sweep_path(facing + 0.1, 0.8, _ => F64(wheel.teeth) + 2.0 + 0.7 * unit)}/>
     </g>
   }
 }

@@ -15,8 +15,11 @@ const pulley_sizes: List<Teeth> = [10, 12, 15, 16, 18, 20, 24, 30, 32]
 // far to the left, so a train tends to read from left to right.
 const headings: List<Point> = whole_headings()
 
-// The roomiest of this many sound layouts is kept.
-const layouts_compared = 4
+// The last wheel never hangs right below its driver, which would crowd the top of the dial.
+const steepest_last_step = 33
+
+// The most compact of this many sound layouts is kept.
+const layouts_compared = 10
 const layout_attempts = 60
 
 // The same seed and lesson always give the same puzzle.
@@ -90,7 +93,9 @@ fn choose_axles(edit rng: Rng, stages: [Stage]) -> List<Point> {
   for i, stage in stages {
     slack = if stage.link == :mesh { 0 } else { 30 + rng.below(30) }
     steps = stage.driver + stage.driven + slack
-    heading = headings[rng.below(headings.size)]
+    is_last = i == stages.size - 1
+    choices = headings.filter(heading => not is_last or heading.y <= steepest_last_step)
+    heading = choices[rng.below(choices.size)]
     axles.push(Point { x: axles[i].x + heading.x * steps, y: axles[i].y + heading.y * steps })
   }
 

@@ -1,6 +1,6 @@
 .brass { --light: #f0cf7a; --mid: #c2943a; --dark: #84591c; --edge: #422b0b; }
 .copper { --light: #eeac80; --mid: #bb6d42; --dark: #7c3f22; --edge: #3e1d0e; }
-.steel { --light: #c9d2d6; --mid: #8e9ba3; --dark: #59656e; --edge: #242c32; }
+.steel { --light: #b3bfc6; --mid: #7a8891; --dark: #525e67; --edge: #242c32; }
 .blued { --light: #7f9bd0; --mid: #47609a; --dark: #2a3a66; --edge: #111a33; }
 
 .light { stop-color: var(--light); }
@@ -13,8 +13,8 @@
 .drilling { fill: var(--edge); stroke: var(--light); stroke-width: 0.25; stroke-opacity: 0.5; }
 
 .chalk-mark path { fill: none; stroke-linecap: round; }
-.smudge { stroke: rgb(20 16 8 / 0.55); stroke-width: 3.9; }
-.stroke { stroke: #fff; stroke-width: 2.7; }
+.smudge { stroke: rgb(20 16 8 / 0.45); stroke-width: 3.9; }
+.stroke { stroke: #fff; stroke-width: 2.8; }
 
 .belt path { fill: none; }
 .belt-shadow { stroke: rgb(0 0 0 / 0.4); stroke-width: 2.8; }

@@ -56,12 +56,20 @@ view Drillings(radius: F64) {
   }
 }
 
+// Roughens a mark's edges. The region takes in the top of the largest wheel, where marks are drawn.
+pub view ChalkDust() {
+  <filter id="chalk-dust" filterUnits="userSpaceOnUse" x="-4" y="-52" width="8" height="52">
+    <feTurbulence type="fractalNoise" baseFrequency="1.3" numOctaves="2"/>
+    <feDisplacementMap in="SourceGraphic" scale="1.4" xChannelSelector="R" yChannelSelector="G"/>
+  </filter>
+}
+
 view ChalkMark(radius: F64, angle: F64) {
   live stroke = "M 0 {-0.5 * radius} V {-radius}"
 
   <g class="chalk-mark" transform={rotation(angle)}>
     <path class="smudge" d={@stroke}/>
-    <path class="stroke" d={@stroke}/>
+    <path class="stroke" d={@stroke} filter="url(#chalk-dust)"/>
   </g>
 }
 

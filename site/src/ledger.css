@@ -1,7 +1,6 @@
 .callout { --tag-ink: var(--ink); --tag-paper: var(--paper); }
 .callout.blamed { --tag-ink: #6d1707; --tag-paper: var(--red-chalk); }
 .leader { stroke: var(--tag-paper); stroke-width: calc(0.2 * var(--unit)); }
-.anchor { fill: var(--tag-paper); stroke: #10201f; stroke-width: calc(0.15 * var(--unit)); }
 .tag rect { fill: var(--tag-paper); stroke: rgb(0 0 0 / 0.5); stroke-width: 0.2; }
 .tag circle { fill: var(--tag-ink); }
 .tag text { font-weight: 700; text-anchor: middle; dominant-baseline: central; }

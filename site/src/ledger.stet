@@ -14,7 +14,6 @@ pub view Tags(scene: Scene, stages: List<Stage>, shown: Int, blamed: Int?) {
     anchor = scene.stages[i].anchor()
     <g class="callout" class.blamed={blamed == i}>
       <path class="leader" d="M {anchor.svg()} L {@spots[i].svg()}"/>
-      <circle class="anchor" cx={anchor.x} cy={anchor.y} r={0.5 * scene.unit}/>
     </g>
   }
   for i in 0..shown {

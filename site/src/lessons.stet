@@ -5,17 +5,17 @@ import ./puzzle { Question }
 // gear that the stage before it turns.
 pub type Piece = gears | idler | belt | crossed
 
-pub table Lesson | title: Str          | question: Question | tip: Str {
-  two_wheels     | "Two wheels"        | :travel            | "Meshing gears turn opposite ways. A wheel twice as wide turns half as far."
-  idler          | "The idler"         | :travel            | "A wheel in the middle changes the direction, but its size doesn't matter."
-  shared_axle    | "A shared axle"     | :travel            | "Two wheels on one axle turn as one, so the ratios multiply."
-  first_meeting  | "The marks meet"    | :meeting           | "Both wheels have to make whole turns. Sized 2 to 3, the small one goes round three times and the large one twice."
-  crossed_belt   | "A crossed belt"    | :travel            | "A crossed belt reverses the motion. An open belt keeps it."
-  belt_and_gears | "Belt and brass"    | :travel            | "Count the reversals first, and then judge the sizes."
-  late_meeting   | "A longer wait"     | :meeting           | "Find the turns that the marked pair needs, and work back to the crank."
-  long_train     | "The long train"    | :travel            | "Small driving large slows things down. Look for stages that cancel out."
-  last_meeting   | "The hunting tooth" | :meeting           | "Direction makes no difference to when the marks meet."
-  masterpiece    | "The masterpiece"   | :travel            | "Five stages. Trust your eye."
+pub table Lesson | title: Str        | question: Question | tip: Str {
+  two_wheels     | "Two wheels"      | :travel            | "Meshing gears turn opposite ways. A wheel twice as wide turns half as far."
+  idler          | "The idler"       | :travel            | "A wheel in the middle changes the direction, but its size doesn't matter."
+  shared_axle    | "A shared axle"   | :travel            | "Two wheels on one axle turn as one, so the ratios multiply."
+  first_meeting  | "The marks meet"  | :meeting           | "Both wheels have to make whole turns. Sized 2 to 3, the small one goes round three times and the large one twice."
+  crossed_belt   | "A crossed belt"  | :travel            | "A crossed belt reverses the motion. An open belt keeps it."
+  belt_and_gears | "Belt and brass"  | :travel            | "Count the reversals first, and then judge the sizes."
+  late_meeting   | "A longer wait"   | :meeting           | "Find the turns that the marked pair needs, and work back to the crank."
+  long_train     | "The long train"  | :travel            | "Small driving large slows things down. Look for stages that cancel out."
+  last_meeting   | "Full circle"     | :meeting           | "Direction makes no difference to when the marks meet."
+  masterpiece    | "The masterpiece" | :travel            | "Five stages. Trust your eye."
 }
 
 // The trains that a round chooses from. Once the basics are past, they differ in how often they

@@ -1,29 +1,3 @@
-/* The points are stamped on the ticket. */
-.points {
-  padding: 0.1rem 0.55rem;
-  border: 3px double currentColor;
-  border-radius: 6px;
-  color: var(--red-ink);
-  font-size: 1.5rem;
-  font-weight: 700;
-  rotate: -6deg;
-}
-
-.points.good { color: var(--green-ink); }
-
-@media (prefers-reduced-motion: no-preference) {
-  .points { animation: stamp 0.25s ease-in; }
-}
-
-@keyframes stamp {
-  from { scale: 1.5; opacity: 0; }
-}
-
-.figures { display: grid; grid-template-columns: auto 1fr; gap: 0.1rem 0.8rem; align-items: baseline; }
-.figures dt { color: var(--faded-ink); font-size: 0.95rem; }
-.figures dd { font-size: 1.12rem; font-weight: 600; }
-.guessed { color: var(--blue-ink); }
-
 .finding {
   padding: 0.5rem 0.7rem;
   border-left: 3px solid var(--red-ink);
@@ -32,5 +6,13 @@
   line-height: 1.32;
 }
 
-.by-hand { --thumb-color: var(--red-ink); display: flex; align-items: center; gap: 0.6rem; margin-top: auto; }
-.by-hand button { flex: none; }
+.by-hand { --thumb-color: var(--chalk); --track-color: rgb(255 255 255 / 0.3); }
+.by-hand :is(span, button) { flex: none; }
+.by-hand input { max-width: 24rem; }
+.by-hand button { color: var(--chalk); }
+.by-hand button:hover { background: rgb(255 255 255 / 0.12); }
+.by-hand :focus-visible { outline-color: var(--brass); }
+
+@media (max-width: 40rem) {
+  .by-hand span { display: none; }
+}

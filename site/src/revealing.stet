@@ -7,8 +7,9 @@ import ./finding
 import ./ledger { Ledger, Tags }
 import ./ratio { Ratio }
 import ./scene { Scene }
-import ./shift { Attempt, round_count }
+import ./shift { Attempt }
 import ./timeline { Timeline }
+import ./verdict { Figures, Verdict }
 import ./wording
 
 // The crank stops at whole steps, which is what its slider needs.
@@ -79,6 +80,7 @@ pub view Revealing(attempt: Attempt, onward: Str, on.verdict, on.leave) {
   <main tabindex="-1" autofocus on.keydown.enter={if event.repeat { event.prevent_default() }}>
     <div class="slate">
       <RunningBench attempt={attempt} cranked={@cranked} shown={@shown} blamed={@blamed}/>
+      <HandCrank step={@step} last_step={@last_step} on.turn={stop_at(value)} on.run={run()}/>
     </div>
     <section class="ticket">
       <Verdict attempt={attempt} is_judged={@is_judged} on.skip={stop_at(@last_step)}/>
@@ -88,18 +90,6 @@ pub view Revealing(attempt: Attempt, onward: Str, on.verdict, on.leave) {
         <Timeline attempt={attempt} cranked={@cranked}/>
       }
       <Ledger stages={@stages} shown={@shown} blamed={@blamed}/>
-      <div class="by-hand">
-        <input
-          type="range"
-          aria-label="Turn the crank by hand"
-          aria-valuetext={wording.turns(@cranked)}
-          min="0"
-          max={@last_step}
-          value={@step}
-          on.input={stop_at(value)}
-        />
-        <button class="ghost small" on.click={run()}><Icon name={icons.repeat}/>"Run again"</button>
-      </div>
       <footer>
         <button
           class="primary"
@@ -141,38 +131,18 @@ view RunningBench(attempt: Attempt, cranked: Ratio, shown: Int, blamed: Int?) {
   </Bench>
 }
 
-view Verdict(attempt: Attempt, is_judged: Bool, on.skip) {
-  <header>
-    <hgroup>
-      <p class="eyebrow">
-        "Round {attempt.round.number()} of {round_count} · {attempt.round.lesson.title}"
-      </p>
-      <h2 class="verdict" aria-live="polite">
-        if is_judged { {attempt.grade().title} } else { "The machine runs…" }
-      </h2>
-    </hgroup>
-    if is_judged {
-      <p class="points" class.good={attempt.grade() is :spot_on | :close}>
-        "+{attempt.points()}"<span class="sr-only">" points"</span>
-      </p>
-    } else {
-      <button class="ghost small" on.click={on.skip()}>"Skip"</button>
-    }
-  </header>
-}
-
-// Until the guess is judged, the machine's figure counts up as it runs.
-view Figures(attempt: Attempt, cranked: Ratio, is_judged: Bool) {
-  live question = attempt.round.puzzle.question
-  live so_far = if @question == :travel { cranked.times(attempt.answer()) } else { cranked }
-  live shown = if is_judged { attempt.answer() } else { @so_far }
-
-  <dl class="figures">
-    <dt>"You said"</dt>
-    <dd class="guessed">{attempt.guess.map(it => wording.amount(@question, it)) else "nothing"}</dd>
-    <dt>
-      if @question == :travel { "It went" } else if is_judged { "They met at" } else { "So far" }
-    </dt>
-    <dd class="actual">{wording.amount(@question, @shown)}</dd>
-  </dl>
+view HandCrank(step: Int, last_step: Int, on.turn: Int, on.run) {
+  <div class="ledge by-hand">
+    <span aria-hidden="true">"Turn it by hand"</span>
+    <input
+      type="range"
+      aria-label="Turn the crank by hand"
+      aria-valuetext={wording.turns(Ratio(step, steps_per_turn))}
+      min="0"
+      max={last_step}
+      value={step}
+      on.input={on.turn(value)}
+    />
+    <button class="ghost small" on.click={on.run()}><Icon name={icons.repeat}/>"Run again"</button>
+  </div>
 }

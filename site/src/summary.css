@@ -6,7 +6,7 @@ main.summary {
 
 .result { text-align: center; }
 .result > h2 { font-size: 1.9rem; }
-.result > footer { position: static; margin-top: auto; }
+.result > footer { position: static; }
 .rounds { padding-bottom: var(--ticket-padding); }
 .rounds hgroup p, .shared, .best { color: var(--faded-ink); font-size: 0.92rem; overflow-wrap: anywhere; }
 button.link { min-height: 0; color: var(--red-ink); font-size: inherit; text-align: left; }

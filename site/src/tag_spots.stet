@@ -3,23 +3,29 @@ import ./plane { Circle, Spot, polar }
 import ./scene { DrawnStage, Scene }
 
 // These are in the scene's units, and allow for a phone's larger tags.
-pub const half_width = 8.2
-pub const half_height = 3.1
+const half_width = 8.2
+const half_height = 3.1
 
 pub fn choose(scene: Scene) -> List<Spot> {
-  var obstacles = scene.stages.flat_map(footprint) + chalk_work(scene)
+  obstacles = scene.stages.flat_map(footprint) + chalk_work(scene)
+  axles = [scene.first_wheel().center] + scene.stages.map(stage => stage.driven.center)
   var spots = List<Spot>()
   for stage in scene.stages {
-    spot = candidates(scene, stage.anchor())
-        .min_by(it => cost(scene, it, stage.anchor(), obstacles))
-      else stage.anchor()
-    spots.push(spot)
+    free = candidates(scene, stage.anchor()).filter(spot => {
+      not axles.any(axle => is_within(spot, axle, scene.unit))
+        and not spots.any(other => is_within(spot, other, 2.0 * scene.unit))
+    })
 
-    // A tag that hides another is far worse than one that hides part of a wheel.
-    for _ in 0..10 { obstacles.extend(tag_circles(spot, scene.unit)) }
+    spots.push(free.min_by(it => cost(scene, it, stage.anchor(), obstacles)) else stage.anchor())
   }
 
   spots
+}
+
+// Whether a tag at `spot` would cover `other`, if it were drawn at this scale.
+fn is_within(spot: Spot, other: Spot, scale: F64) -> Bool {
+  apart = (spot - other) / scale
+  apart.x.abs() < half_width and apart.y.abs() < half_height
 }
 
 fn footprint(stage: DrawnStage) -> List<Circle> {
@@ -33,7 +39,7 @@ fn footprint(stage: DrawnStage) -> List<Circle> {
   ]
 }
 
-// The word "crank", and the inner turns of the dial.
+// The word "crank", which counts double, and the inner turns of the dial.
 fn chalk_work(scene: Scene) -> List<Circle> {
   word = Circle {
     center: scene.first_wheel().center + scene.crank_label(),

@@ -1,5 +1,7 @@
 // The first screen, where a machine idles beside the rules of the game.
+import math { pi }
 import ./bench { Bench }
+import ./chalk { CrankArrow, DialFace, ToothTrail }
 import ./crib { Crib }
 import ./game
 import ./generator
@@ -7,19 +9,20 @@ import ./saved
 import ./scene { Scene }
 import ./shift { best_total }
 
-const showpiece_seed = 3
-const seconds_per_turn = 9.0
+const showpiece_seed = 36
+const swing_ms = 7000.0
 
 pub view Welcome() {
   live showpiece = Scene.of(generator.generate(showpiece_seed, :masterpiece))
-  var turns = 0.0
+  var turns = 1.0
 
+  // The crank makes its one turn, and is wound back again.
   task idle {
     if Window.matches_media("(prefers-reduced-motion: reduce)") { return }
     start = await Window.next_frame()
     loop {
       now = await Window.next_frame()
-      @turns = (now - start) / 1000.0 / seconds_per_turn
+      @turns = (1.0 - (pi * (now - start) / swing_ms).cos()) / 2.0
     }
   }
 
@@ -29,7 +32,11 @@ pub view Welcome() {
         scene={@showpiece}
         turns={@turns}
         aria-label="A train of gears and belts, turning slowly"
-      ></Bench>
+      >
+        <CrankArrow scene={@showpiece}/>
+        <DialFace scene={@showpiece}/>
+        <ToothTrail scene={@showpiece} turns={@turns * @showpiece.last_wheel().speed.to_float()}/>
+      </Bench>
     </div>
     <section class="ticket">
       <h2>"One turn of the crank. Where does the chalk go?"</h2>

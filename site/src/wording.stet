@@ -43,6 +43,11 @@ pub table prompt(question: Question) -> Str {
   :meeting => "Two chalk marks touch. After how many turns of the crank do they next meet?"
 }
 
+pub table how_to_answer(question: Question) -> Str {
+  :travel  => "Drag the blue dot round and round, as far as the tooth will go."
+  :meeting => "The marks only meet when both are back in the ring."
+}
+
 pub fn stage_name(stages: [Stage], index: Int) -> Str {
   match stages[index].link {
     :open_belt => "Open belt"

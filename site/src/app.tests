@@ -69,3 +69,20 @@ test "practice sets no record" {
   expect text_of(tab, ".result .eyebrow") == "Bench No. 42 · Practice"
     and text_of(tab, ".best") == ""
 }
+
+test "the sound stays off once it's turned off" {
+  tab = open_tab("/")
+  tab.click("Turn the sound off")
+  tab.reload()
+  tab.click("Turn the sound on")
+  expect tab.is_visible("Turn the sound off")
+}
+
+test "a round plays through with the sound on" {
+  tab = open_tab("/?bench=42")
+  tab.set_frame_rate(4)
+  tab.click("Start a shift")
+  tab.type("Your guess", "-67")
+  wait(17s)
+  expect text_of(tab, ".verdict") == "Spot on"
+}

@@ -9,6 +9,7 @@ import ./puzzle { latest_meeting, most_travel }
 import ./ratio { Ratio }
 import ./scene { Scene }
 import ./shift { Round, round_count }
+import ./sound
 import ./wording
 
 pub view Asking(round: Round, is_timed: Bool, on.answer: Ratio?) {
@@ -17,6 +18,15 @@ pub view Asking(round: Round, is_timed: Bool, on.answer: Ratio?) {
   live scene = Scene.of(round.puzzle)
   live guess = entry.guess_of(@question, @notches)
   live readout = @guess.map(it => wording.amount(@question, it)) else "No guess yet"
+
+  // A ratchet clicks for every twentieth of a turn on the dial.
+  live pawl = if @question == :travel { @notches / 5 } else { @notches }
+
+  task click_round {
+    restart on @pawl
+
+    if @notches != 0 { sound.ratchet() }
+  }
 
   fn press(event: KeyEvent) {
     if event.alt or event.ctrl or event.meta { return }

@@ -1,4 +1,6 @@
 // The clock that a guess has to beat.
+import ./sound
+
 const tick = 100ms
 const hurry_seconds = 5
 
@@ -19,6 +21,12 @@ pub view Countdown(seconds: Int, on.expire) {
     }
 
     await on.expire()
+  }
+
+  task tick_aloud {
+    restart on @whole_seconds
+
+    if 0 < @whole_seconds <= hurry_seconds { sound.tick() }
   }
 
   <div

@@ -15,6 +15,9 @@ import test_tabs { BrowserTab, css, open_tab }
 pub fn start_shift(button: Str = "Start a shift") -> BrowserTab {
   tab = open_tab("/?bench=42")
   tab.set_frame_rate(10)
+
+  // The simulated browser has no sound, so a test that made one would have to run in Chromium.
+  tab.click("Turn the sound off")
   tab.click(button)
   tab
 }

@@ -2,9 +2,12 @@
 import icons { Icon }
 import widgets/dialog
 import ./game
+import ./saved
 import ./shift { round_count }
 
 pub view Masthead() {
+  live sound_label = if saved.is_muted { "Turn the sound on" } else { "Turn the sound off" }
+
   fn leave() {
     has_progress = not game.shift.attempts.is_empty() and not game.shift.is_over()
     if has_progress
@@ -33,6 +36,14 @@ pub view Masthead() {
         <Icon name={icons.house}/>
       </button>
     }
+    <button
+      class="ghost icon"
+      aria-label={@sound_label}
+      title={@sound_label}
+      on.click={saved.set_muted(not saved.is_muted)}
+    >
+      <Icon name={if saved.is_muted { icons.volume_x } else { icons.volume_2 }}/>
+    </button>
   </header>
 }
 

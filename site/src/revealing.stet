@@ -8,12 +8,14 @@ import ./ledger { Ledger, Tags }
 import ./ratio { Ratio }
 import ./scene { Scene }
 import ./shift { Attempt }
+import ./sound
 import ./timeline { Timeline }
 import ./verdict { Figures, Verdict }
 import ./wording
 
 // The crank stops at whole steps, which is what its slider needs.
 const steps_per_turn = 240
+const clicks_per_run = 36
 
 // How many turns of the crank settle the question.
 fn crank_turns(attempt: Attempt) -> Int {
@@ -42,7 +44,9 @@ pub view Revealing(attempt: Attempt, onward: Str, on.verdict, on.leave) {
   live blamed = if @is_judged { attempt.suspects().first()?.stage } else { none }
 
   fn judge() {
+    if @is_judged { return }
     @is_judged = true
+    sound.bell(attempt.grade())
     on.verdict()
   }
 
@@ -55,7 +59,12 @@ pub view Revealing(attempt: Attempt, onward: Str, on.verdict, on.leave) {
       now = await Window.next_frame()
       progress = min((now - start) / run_ms(attempt), 1.0)
       eased = (1.0 - (pi * progress).cos()) / 2.0
-      @step = (eased * F64(@last_step)).round().to_int_clamped(0, @last_step)
+      next = (eased * F64(@last_step)).round().to_int_clamped(0, @last_step)
+      if next * clicks_per_run / @last_step > @step * clicks_per_run / @last_step {
+        sound.ratchet()
+      }
+
+      @step = next
     }
 
     judge()

@@ -2,14 +2,17 @@
 import json { Json }
 import storage
 
-data Kept { best_total: Int? = none }
+data Kept { best_total: Int? = none, is_muted: Bool = false }
 Kept is Json
 
 live kept = storage.slot("chalk-marks", Kept {})
 
 // The best total of a shift against the clock.
 pub live best_total = @kept.value.best_total
+pub live is_muted = @kept.value.is_muted
 
 pub fn note_total(total: Int) {
   @kept.change(it => it.best_total = max(it.best_total else total, total))
 }
+
+pub fn set_muted(muted: Bool) { @kept.change(it => it.is_muted = muted) }

@@ -1,0 +1,36 @@
+// The bench's few sounds: a ratchet, the clock's tick, and a bell for the verdict.
+import browser
+import ./saved
+import ./scoring { Grade }
+
+// A browser allows sound only after a click or a key press, so this is made for the first note.
+var audio: AudioContext? = none
+
+fn note(frequency: F64, volume: F64, seconds: F64, delay: F64 = 0.0) {
+  if saved.is_muted { return }
+  if @audio is none and window.supports("AudioContext") { @audio = AudioContext() }
+  context = @audio else return
+  start = context.current_time + delay
+  tone = OscillatorNode(context, frequency: frequency, type: :triangle)
+  fade = GainNode(context)
+  fade.gain.set_value_at_time(volume, start)
+  fade.gain.exponential_ramp_to_value_at_time(0.0005, start + seconds)
+  tone.connect(fade)
+  fade.connect(context.destination)
+  tone.start(start)
+  tone.stop(start + seconds)
+}
+
+pub fn ratchet() { note(1900.0, 0.03, 0.02) }
+pub fn tick() { note(950.0, 0.08, 0.05) }
+
+pub fn bell(grade: Grade) {
+  tune: List<F64> = match grade {
+    :spot_on => [659.3, 830.6, 987.8, 1318.5]
+    :close => [659.3, 987.8]
+    :short | :long => [493.9]
+    :wrong_way | :unanswered => [329.6, 246.9]
+  }
+
+  for i, frequency in tune { note(frequency, 0.09, 0.9, delay: 0.11 * F64(i)) }
+}

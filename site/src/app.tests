@@ -86,3 +86,20 @@ test "a round plays through with the sound on" {
   wait(17s)
   expect text_of(tab, ".verdict") == "Spot on"
 }
+
+test "the screens fit a small phone" {
+  set_time_limit(120s)
+  tab = start_shift()
+  tab.resize(340, 640)
+  expect not tab.overflows_horizontally(css("html, .ticket"))
+  pass_rounds(tab, 9)
+  guess_travel(tab, -75)
+  expect not tab.overflows_horizontally(css("html, .ticket"))
+  tab.click("See the day book")
+  expect not tab.overflows_horizontally(css("html, .ticket, .day-book"))
+}
+
+test "nothing that's pressed at random breaks the page" {
+  set_time_limit(120s)
+  start_shift().run_random_steps(60)
+}

@@ -27,10 +27,14 @@ test "the arrow keys wind the dial, once a press even when the slider has the fo
   expect text_of(tab, ".readout") == "0.25 turns clockwise" and tab.value("Your guess") == "25"
 }
 
-// Points at an hour of the clock, a little way out from the last axle.
-fn point_at_hour(tab: BrowserTab, hour: Int) {
+// An hour of the clock, a little way out from the first round's last axle.
+fn spot_at_hour(hour: Int) -> Spot {
   axle = Scene.of(generator.generate(42, :two_wheels)).last_wheel().center
-  spot = axle + plane.polar(20.0, F64(hour) / 12.0)
+  axle + plane.polar(20.0, F64(hour) / 12.0)
+}
+
+fn point_at_hour(tab: BrowserTab, hour: Int) {
+  spot = spot_at_hour(hour)
   tab.point_at(css(".bench"), spot.x, spot.y)
 }
 
@@ -91,4 +95,27 @@ test "a meeting is guessed in whole turns, by button or by key" {
   tab.press("enter")
   wait(10s)
   expect text_of(tab, ".verdict") == "Spot on"
+}
+
+test "time can run out in the middle of a drag, which doesn't carry over" {
+  tab = start_shift()
+  point_at_hour(tab, 9)
+  tab.pointer_down()
+  wait(17s)
+  expect text_of(tab, ".guessed") == "0.25 turns counterclockwise"
+  tab.press("enter")
+  tab.point_at(css(".slate"), 200.0, 200.0)
+  tab.pointer_up()
+  expect text_of(tab, ".readout") == "No guess yet"
+}
+
+test "a finger winds the dial, and doesn't scroll the page" {
+  tab = start_shift()
+  tab.resize(390, 700)
+  (top, right, bottom) = (spot_at_hour(0), spot_at_hour(3), spot_at_hour(6))
+  tab.finger_down(css(".bench"), top.x, top.y)
+  tab.finger_move(css(".bench"), right.x, right.y)
+  tab.finger_move(css(".bench"), bottom.x, bottom.y)
+  tab.finger_up()
+  expect text_of(tab, ".readout") == "0.5 turns clockwise"
 }

@@ -10,6 +10,7 @@ pub type Machine { pub readonly stages: List<Stage>, pub readonly pairs: List<Pa
   claim @stages.size > 0 and @pairs.size == @stages.size
   // The wheels on the bench are those of the train, and turn at its speeds.
   claim every i, pair in @pairs { builds(pair, @stages[i], i, train.speeds(@stages)) }
+  claim every i in 1..@pairs.size { @pairs[i].driver.center == @pairs[i - 1].driven.center }
   claim every pair in @pairs { is_fitted(pair) }
   claim every a in wheels_of(@pairs) {
     every b in wheels_of(@pairs) { not jams(a, b) and not overlaps(a, b) }
@@ -57,6 +58,9 @@ fn set_out(stages: [Stage], axles: [Point]) -> List<Pair> {
   require axles.size == stages.size + 1
   claim result.size == stages.size
   claim every i, pair in result { builds(pair, stages[i], i, train.speeds(stages)) }
+  claim every i, pair in result {
+    pair.driver.center == axles[i] and pair.driven.center == axles[i + 1]
+  }
 
   speeds = train.speeds(stages)
   var pairs = List<Pair>(), level = 0
@@ -135,4 +139,16 @@ pub proof fn teeth_never_clash(machine: Machine, a: Wheel, b: Wheel) {
   claim a.radius() * b.teeth == b.radius() * a.teeth
   claim a.center.distance_squared(b.center) == (a.radius() + b.radius()) * (a.radius() + b.radius())
   claim a.speed.top * a.radius() * b.speed.bottom + b.speed.top * b.radius() * a.speed.bottom == 0
+}
+
+// On any level, a wheel stays off every other axle, and off every wheel that's more than a stage
+// away.
+pub proof fn strangers_never_touch(machine: Machine, a: Wheel, b: Wheel) {
+  require wheels_of(machine.pairs).has(a) and wheels_of(machine.pairs).has(b)
+
+  spec apart = a.center.distance_squared(b.center)
+  spec tips = a.radius() + parts.tooth_height
+  spec both_tips = tips + b.radius() + parts.tooth_height
+  claim if a.axle != b.axle { apart > tips * tips }
+  claim if (a.axle - b.axle).abs() > 1 { apart > both_tips * both_tips }
 }

@@ -70,3 +70,31 @@ test "a second Enter doesn't pass over the answer" {
   tab.press("enter")
   expect text_of(tab, ".eyebrow") == "Round 2 of 10"
 }
+
+test "an Enter that's held down doesn't pass over the answer" {
+  tab = start_shift()
+  tab.press("down")
+  tab.key_down("enter")
+  wait(5s)
+  tab.key_repeat("enter")
+  tab.key_up("enter")
+  expect text_of(tab, ".verdict") == "Too few turns"
+}
+
+test "with reduced motion, the machine goes straight to where it ends" {
+  tab = start_shift()
+  tab.set_reduced_motion(true)
+  tab.type("Your guess", "-67")
+  tab.click("Turn the crank")
+  expect degrees(tab, ".tooth-trail .arrowhead") == -240.0 and tab.is_disabled("Next round")
+  wait(1s)
+  expect text_of(tab, ".verdict") == "Spot on"
+}
+
+test "a belt moves as far as its pulley's teeth do" {
+  tab = start_shift()
+  pass_rounds(tab, 4)
+  guess_travel(tab, 120)
+  offset = tab.attribute(css(".belt path:last-child"), "stroke-dashoffset") else ""
+  expect (offset.to_float() else 0.0).is_near(-32.0 * 2.0 * pi, 0.01)
+}

@@ -44,3 +44,20 @@ test "the drawn marks touch at the start and at the answer, and not between" (se
     expect (apart < 0.001) == (step == 0 or step == steps)
   }
 }
+
+// This looks at the drawing, in far finer steps than the inspection takes. A belt is 3 units wide.
+test "no belt is drawn over a wheel on another axle" (seed: u16, lesson: Lesson) {
+  stages = Scene.of(generate(seed, lesson)).stages
+  for stage in stages.filter(it => it.belt is not none) {
+    (from, to) = (stage.driver.circle(1.5), stage.driven.circle(1.5))
+    for wheel in stages.flat_map(it => it.wheels()) {
+      if wheel.axle == stage.driver.axle or wheel.axle == stage.driven.axle { continue }
+      for step in 0..=400 {
+        share = F64(step) / 400.0
+        center = from.center * (1.0 - share) + to.center * share
+        radius = from.radius * (1.0 - share) + to.radius * share
+        expect (center - wheel.center).length() > radius + wheel.circle(2.0).radius
+      }
+    }
+  }
+}

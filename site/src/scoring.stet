@@ -32,6 +32,7 @@ pub fn goes_same_way(guess: Ratio, answer: Ratio) -> Bool {
 pub fn points(guess: Ratio, answer: Ratio) -> Int {
   claim 0 <= result <= full_marks
   claim if guess == answer and answer.top != 0 { result == full_marks }
+  claim if result == full_marks { is_close(guess, answer) }
   claim if guess.top * answer.top <= 0 { result == 0 }
 
   if not goes_same_way(guess, answer) { return 0 }

@@ -46,7 +46,7 @@ body {
 
 main {
   display: grid;
-  grid-template-columns: minmax(0, 1fr) clamp(20rem, 29vw, 26rem);
+  grid-template-columns: minmax(0, 1fr) clamp(22rem, 29vw, 26rem);
   grid-template-rows: minmax(0, 1fr);
   gap: 1.4rem;
   outline: none;

@@ -11,7 +11,15 @@
   .tag { scale: 1.35; }
 }
 
-.stage { display: grid; grid-template-columns: 1.45rem auto; column-gap: 0.55rem; align-items: center; line-height: 1.2; }
+.stage {
+  display: grid;
+  grid-template-columns: 1.45rem auto;
+  column-gap: 0.55rem;
+  align-items: center;
+  line-height: 1.2;
+  white-space: normal;
+}
+
 small { color: var(--faded-ink); font-size: 0.84rem; }
 
 .stage-number {

@@ -109,7 +109,7 @@ pub view BlameRings(stage: DrawnStage, unit: F64) {
 
   for i, wheel in [stage.driver, stage.driven] key i {
     facing = @heading + 0.5 * F64(i)
-    <g class="red" transform="translate({wheel.center.svg()})">
+    <g class="red blame-ring" transform="translate({wheel.center.svg()})">
       <Line path={sweep_path(facing + 0.1, 0.8, _ => F64(wheel.teeth) + 2.0 + 0.7 * unit)}/>
     </g>
   }

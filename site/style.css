@@ -149,6 +149,9 @@ main {
   background: linear-gradient(transparent, var(--paper) 0.5rem);
 }
 
+dialog { background: var(--paper); color: var(--ink); }
+dialog button:not(.primary) { background: #e5d6b2; }
+
 /* Tables are ruled straight onto the paper. */
 .ledger { border: 0; border-radius: 0; background: none; box-shadow: none; }
 .ledger tr { --row-background: transparent; }

@@ -15,6 +15,9 @@ pub type Machine { pub readonly stages: List<Stage>, pub readonly pairs: List<Pa
   claim every a in wheels_of(@pairs) {
     every b in wheels_of(@pairs) { not jams(a, b) and not overlaps(a, b) }
   }
+  claim every a in wheels_of(@pairs) {
+    every b in wheels_of(@pairs) { not meshes_by_accident(a, b, @pairs) }
+  }
   claim every pair in @pairs { has_room(pair, @pairs) }
 
 spec fn builds(pair: Pair, stage: Stage, index: Int, speeds: [Ratio]) -> Bool {
@@ -37,6 +40,7 @@ pub fn Machine.assemble(stages: [Stage], axles: [Point]) -> Machine {
   if not pairs.all(is_fitted) { fail Fault.misfit }
   if wheels.any(a => wheels.any(b => jams(a, b))) { fail Fault.jam }
   if wheels.any(a => wheels.any(b => overlaps(a, b))) { fail Fault.overlap }
+  if wheels.any(a => wheels.any(b => meshes_by_accident(a, b, pairs))) { fail Fault.overlap }
   if not pairs.all(pair => has_room(pair, pairs)) { fail Fault.overlap }
   Machine { stages, pairs }
 }
@@ -115,6 +119,12 @@ fn overlaps(a: Wheel, b: Wheel) -> Bool {
   (a.axle - b.axle).abs() > 1 or not a.disc().is_clear_of(b.hub())
 }
 
+// Gears that no stage joins may not mesh, even if their speeds happen to agree, as they can at the
+// two ends of a crossed belt.
+fn meshes_by_accident(a: Wheel, b: Wheel, pairs: [Pair]) -> Bool {
+  a.engages(b) and not pairs.any(pair => pair.link == :mesh and pair.joins(a, b))
+}
+
 // A belt has to keep clear of every wheel but those on its own two axles, and of every belt but
 // those that share one of them.
 fn has_room(belt: Pair, pairs: [Pair]) -> Bool {
@@ -139,6 +149,21 @@ pub proof fn teeth_never_clash(machine: Machine, a: Wheel, b: Wheel) {
   claim a.radius() * b.teeth == b.radius() * a.teeth
   claim a.center.distance_squared(b.center) == (a.radius() + b.radius()) * (a.radius() + b.radius())
   claim a.speed.top * a.radius() * b.speed.bottom + b.speed.top * b.radius() * a.speed.bottom == 0
+}
+
+// Nor can they reach each other at all, unless they're the two gears of one stage.
+pub proof fn only_a_stage_meshes(machine: Machine, a: Wheel, b: Wheel) {
+  require wheels_of(machine.pairs).has(a) and wheels_of(machine.pairs).has(b)
+  require a != b and a.level == b.level
+
+  spec reach = a.radius() + b.radius() + 2 * parts.tooth_height
+
+  require a.center.distance_squared(b.center) <= reach * reach
+
+  claim any i, pair in machine.pairs {
+    machine.stages[i].link == :mesh
+      and (pair.driver == a and pair.driven == b or pair.driver == b and pair.driven == a)
+  }
 }
 
 // On any level, a wheel stays off every other axle, and off every wheel that's more than a stage

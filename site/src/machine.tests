@@ -28,6 +28,21 @@ test "a ring of four gears could turn, but wasn't meant to close" {
   expect assemble(stages, [(0, 0), (40, 0), (40, 40), (0, 40)]) fails Fault.overlap
 }
 
+// These trains once got through on benches 156, 168 and 39. The gears at the two ends of the belt
+// are on one level, and in the same proportion as its pulleys.
+test "gears that no stage joins may not mesh, even if their speeds agree" {
+  stages = each(
+    [mesh(12, 36), crossed(15, 20), mesh(48, 24)],
+    [mesh(12, 30), crossed(12, 16), mesh(40, 30)],
+    [mesh(30, 45), crossed(15, 10), mesh(30, 40)],
+  )
+  second = stages[0].driver + stages[0].driven
+  third = second + stages[0].driven + stages[2].driver
+  fourth = third + stages[2].driver + stages[2].driven
+  expect assemble(stages, [(0, 0), (second, 0), (third, 0), (fourth, 0)]) fails Fault.overlap
+  expect assemble(stages, [(0, 0), (second, 0), (third + 6, 0), (fourth + 6, 0)]).pairs.size == 3
+}
+
 test "the smaller wheel of a shared axle is on top" {
   axles = [(0, 0), (60, 0), (110, 0)]
   expect assemble([mesh(20, 40), mesh(10, 40)], axles).pairs.map(it => it.driver.level) == [0, 1]

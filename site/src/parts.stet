@@ -28,6 +28,10 @@ pub fn Wheel.radius(self) -> Int { @teeth * radius_per_tooth }
 // One stage as it stands on the bench.
 pub data Pair { link: Link, driver: Wheel, driven: Wheel }
 
+pub fn Pair.joins(self, a: Wheel, b: Wheel) -> Bool {
+  @driver == a and @driven == b or @driver == b and @driven == a
+}
+
 pub data Disc { center: Point, radius: Int }
 
 pub fn Disc.is_clear_of(self, other: Disc) -> Bool {

@@ -1,5 +1,6 @@
 import ./generator { generate }
 import ./lessons { Lesson }
+import ./puzzle { Puzzle }
 import ./scoring
 
 test "winding past twelve o'clock adds a turn, either way" {
@@ -16,8 +17,7 @@ test "the keys choose a meeting from 1 to 12" {
   expect nudge(:meeting, 4, "ArrowRight") == 5 and nudge(:meeting, 4, "x") is none
 }
 
-test "every puzzle has a guess that earns full marks" (seed: u16, lesson: Lesson) {
-  found = generate(seed, lesson)
+pub fn check_full_marks_can_be_won(found: Puzzle) {
   (least, most) = if found.question == :travel {
     (-dial_end, dial_end)
   } else {
@@ -26,5 +26,10 @@ test "every puzzle has a guess that earns full marks" (seed: u16, lesson: Lesson
 
   guesses =
     List.filled_by(most - least + 1, i => guess_of(found.question, least + i)).filter_map(it => it)
-  expect guesses.any(guess => scoring.points(guess, found.answer()) == 100)
+  answer = found.answer()
+  expect guesses.any(guess => scoring.points(guess, answer) == 100)
+}
+
+test "every puzzle has a guess that earns full marks" (seed: u16, lesson: Lesson) {
+  check_full_marks_can_be_won(generate(seed, lesson))
 }

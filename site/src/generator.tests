@@ -3,8 +3,7 @@ test "a seed always gives the same puzzle, and another seed gives another" {
   expect generate(7, :masterpiece) != generate(8, :masterpiece)
 }
 
-test "each puzzle follows one of its lesson's plans" (seed: u16, lesson: Lesson) {
-  found = generate(seed, lesson)
+pub fn check_follows_a_plan(found: Puzzle, lesson: Lesson) {
   stages = found.machine.stages
   pieces = List.filled_by(stages.size, i => match stages[i].link {
     :mesh => if train.follows_idler(stages, i) { Piece.idler } else { Piece.gears }
@@ -13,6 +12,10 @@ test "each puzzle follows one of its lesson's plans" (seed: u16, lesson: Lesson)
   })
 
   expect found.question == lesson.question and lesson.plans().has(pieces)
+}
+
+test "each puzzle follows one of its lesson's plans" (seed: u16, lesson: Lesson) {
+  check_follows_a_plan(generate(seed, lesson), lesson)
 }
 
 test "the later travels go both ways" {

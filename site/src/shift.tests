@@ -18,13 +18,3 @@ test "a round can't be answered twice" {
   shift.record(Attempt { round, guess: round.puzzle.answer() })
   expect shift.attempts.size == 1 and shift.total() == 0 and shift.attempts[0].suspects().is_empty()
 }
-
-// The generator tries until it succeeds, so only running it shows that it ends.
-test "every bench has all of its machines" {
-  set_time_limit(10m)
-  for bench in 1..=last_bench {
-    for lesson in Lesson.all {
-      expect generator.generate(bench, lesson).question == lesson.question
-    }
-  }
-}

@@ -1,8 +1,7 @@
 import ./generator { generate }
 import ./lessons { Lesson }
 
-test "no tag hides another, or an axle" (seed: u16, lesson: Lesson) {
-  scene = Scene.of(generate(seed, lesson))
+pub fn check_tags_hide_nothing(scene: Scene) {
   spots = choose(scene)
   axles = [scene.first_wheel().center] + scene.stages.map(stage => stage.driven.center)
   for i, spot in spots {
@@ -16,4 +15,8 @@ test "no tag hides another, or an axle" (seed: u16, lesson: Lesson) {
       expect apart.x.abs() >= half_width or apart.y.abs() >= half_height
     }
   }
+}
+
+test "no tag hides another, or an axle" (seed: u16, lesson: Lesson) {
+  check_tags_hide_nothing(Scene.of(generate(seed, lesson)))
 }

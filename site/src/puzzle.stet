@@ -31,12 +31,23 @@ pub type Puzzle { pub readonly question: Question, pub readonly machine: Machine
 // This is none if the question wouldn't be a fair one to ask of this machine.
 pub fn Puzzle.of(question: Question, take machine: Machine) -> Puzzle? {
   claim (result is none) == not is_fair(question, machine.stages)
+  claim if result is some(made) { made.question == question and made.machine == old machine }
 
   if not is_fair(question, machine.stages) { return none }
   Puzzle { question, machine }
 }
 
-pub fn Puzzle.answer(self) -> Ratio { @question.answer(@machine.stages) }
+// The claims are about the wheels that stand on the bench.
+pub fn Puzzle.answer(self) -> Ratio {
+  spec last = @machine.pairs[@machine.pairs.size - 1]
+  claim if @question == :travel { result == last.driven.speed }
+  claim if @question == :meeting {
+    last.link == :mesh and train.is_first_meeting(last.driver.speed, last.driven.speed, result)
+  }
+
+  @question.answer(@machine.stages)
+}
+
 pub fn Puzzle.seconds(self) -> Int { seconds_for(@question, @machine.stages) }
 
 pub fn is_fair(question: Question, stages: [Stage]) -> Bool {

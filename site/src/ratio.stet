@@ -2,6 +2,8 @@
 
 pub type Ratio { pub readonly top: Int, pub readonly bottom: Int }
   claim @bottom > 0
+  // It's in its lowest terms, so `==` compares values, and a whole number has a bottom of 1.
+  claim @top.gcd(@bottom) == 1
 
 // The fraction top/bottom, in its lowest terms.
 pub fn Ratio.new(top: Int, bottom: Int = 1) -> Ratio {
@@ -9,7 +11,26 @@ pub fn Ratio.new(top: Int, bottom: Int = 1) -> Ratio {
   claim result.top * bottom == top * result.bottom
 
   common = top.gcd(bottom)
+  proof nothing_is_left_in_common(top, bottom, common, (top / common).gcd(bottom / common))
   Ratio { top: top / common, bottom: bottom / common }
+}
+
+// A factor that was left over would make a larger common divisor.
+proof fn nothing_is_left_in_common(top: Int, bottom: Int, common: Int, left: Int) {
+  require 0 < bottom <= Int.max_value() and common > 0 and left > 0
+  require top % common == 0 and bottom % common == 0
+  require top / common % left == 0 and bottom / common % left == 0
+  require every divisor: Int {
+    if divisor > 0 and top % divisor == 0 and bottom % divisor == 0 { common % divisor == 0 }
+  }
+
+  claim left == 1
+
+  spec larger = common * left
+  prove top == top / common / left * larger and bottom == bottom / common / left * larger
+  prove top % larger == 0 and bottom % larger == 0
+  prove 0 < larger <= bottom
+  prove common % larger == 0
 }
 
 pub fn Ratio.times(self, other: Ratio) -> Ratio {

@@ -2,6 +2,8 @@
 // axle i + 1, and the crank is on axle 0. Turns are positive if they're clockwise.
 import ./ratio { Ratio }
 
+part proofs/train
+
 pub type Teeth = Int where 10 <= it <= 48
 
 pub type Link = mesh | open_belt | crossed_belt
@@ -59,16 +61,35 @@ pub fn Stage.turns_to_meet(self) -> Int {
   turns
 }
 
+// Whether a wheel of this speed has made whole turns, after `time` turns of the crank.
+pub spec fn is_back(speed: Ratio, time: Ratio) -> Bool {
+  speed.top * time.top % (speed.bottom * time.bottom) == 0
+}
+
+// Whether `time` is the first at which wheels of these speeds are both back where they began. Every
+// fraction of a turn is considered, and not just whole turns of the crank.
+pub spec fn is_first_meeting(a: Ratio, b: Ratio, time: Ratio) -> Bool {
+  time.top > 0 and is_back(a, time) and is_back(b, time) and every other: Ratio {
+    if other.top > 0 and is_back(a, other) and is_back(b, other) {
+      time.top * other.bottom <= other.top * time.bottom
+    }
+  }
+}
+
 // How many turns of the crank pass before two marks that touch in the last stage touch again.
 pub fn meeting(stages: [Stage]) -> Ratio {
   require stages.size > 0
   spec driver_speed = speeds(stages)[stages.size - 1]
   claim result.top * driver_speed.top.abs()
     == stages[stages.size - 1].turns_to_meet() * driver_speed.bottom * result.bottom
+  claim is_first_meeting(driver_speed, speeds(stages)[stages.size], result)
 
   last = stages.size - 1
   speed = speeds(stages)[last]
-  Ratio(stages[last].turns_to_meet() * speed.bottom, speed.top.abs())
+  turns = stages[last].turns_to_meet()
+  time = Ratio(turns * speed.bottom, speed.top.abs())
+  proof fewest_turns_meet_first(stages[last], speed, speeds(stages)[last + 1], time, turns)
+  time
 }
 
 // Whether a stage is driven by the very gear that the stage before it turns. Otherwise, apart from

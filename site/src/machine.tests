@@ -70,3 +70,10 @@ test "a belt may not cross another belt" {
   expect assemble(stages, [(0, 0), (200, 0), (150, 100), (50, -100)]) fails Fault.overlap
   expect assemble(stages, [(0, 0), (200, 0), (150, 100), (50, 100)]).pairs.size == 3
 }
+
+// With a fixed number of discs, a wheel could sit in the notch between two of them.
+test "a belt may not run over a wheel, however long it is" {
+  stages = [belt(10, 10), belt(18, 10)]
+  expect assemble(stages, [(0, 0), (1600, 0), (each(50, 850, 1550), 0)]) fails Fault.overlap
+  expect assemble(stages, [(0, 0), (1600, 0), (1550, 30)]).pairs.size == 2
+}

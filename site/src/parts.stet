@@ -58,19 +58,24 @@ pub fn Wheel.rolls_with(self, other: Wheel) -> Bool {
   @speed.top * @teeth * other.speed.bottom == -other.speed.top * other.teeth * @speed.bottom
 }
 
-const sweep_steps = 16
+const fewest_sweep_steps = 16
+
+// A step goes no further than this across, or down.
+const longest_sweep_step = 8 * radius_per_tooth
 
 // A row of discs that stands for a belt and all that's inside it. The notches between the discs are
 // shallower than the clearance.
 pub fn Pair.sweep(self) -> List<Disc> {
   (from, to) = (@driver.disc(), @driven.disc())
-  List.filled_by(sweep_steps + 1, step => Disc {
+  span = max((to.center.x - from.center.x).abs(), (to.center.y - from.center.y).abs())
+  steps = max(span.ceil_div(longest_sweep_step), fewest_sweep_steps)
+  List.filled_by(steps + 1, step => Disc {
     center: Point {
-      x: part_way(from.center.x, to.center.x, step),
-      y: part_way(from.center.y, to.center.y, step),
+      x: part_way(from.center.x, to.center.x, step, steps),
+      y: part_way(from.center.y, to.center.y, step, steps),
     },
-    radius: part_way(from.radius, to.radius, step),
+    radius: part_way(from.radius, to.radius, step, steps),
   })
 }
 
-fn part_way(from: Int, to: Int, step: Int) -> Int { from + (to - from) * step / sweep_steps }
+fn part_way(from: Int, to: Int, step: Int, steps: Int) -> Int { from + (to - from) * step / steps }

@@ -10,7 +10,15 @@ pub type Machine { pub readonly stages: List<Stage>, pub readonly pairs: List<Pa
   claim @stages.size > 0 and @pairs.size == @stages.size
   // The wheels on the bench are those of the train, and turn at its speeds.
   claim every i, pair in @pairs { builds(pair, @stages[i], i, train.speeds(@stages)) }
+  // The crank's wheel makes one turn clockwise, and the wheels of an axle turn as one.
+  claim @pairs[0].driver.speed.top == @pairs[0].driver.speed.bottom
+  claim every pair in @pairs { passes_as_many_teeth(pair) }
+  claim every i in 1..@pairs.size { @pairs[i].driver.speed == @pairs[i - 1].driven.speed }
   claim every i in 1..@pairs.size { @pairs[i].driver.center == @pairs[i - 1].driven.center }
+  // Two stages are on one level just when they have an idler in common.
+  claim every i in 1..@pairs.size {
+    (@pairs[i].driver.level == @pairs[i - 1].driven.level) == train.follows_idler(@stages, i)
+  }
   claim every pair in @pairs { is_fitted(pair) }
   claim every a in wheels_of(@pairs) {
     every b in wheels_of(@pairs) { not jams(a, b) and not overlaps(a, b) }
@@ -26,8 +34,18 @@ spec fn builds(pair: Pair, stage: Stage, index: Int, speeds: [Ratio]) -> Bool {
     and pair.driven.axle == index + 1
     and pair.driver.teeth == stage.driver
     and pair.driven.teeth == stage.driven
+    and pair.driver.is_gear == (stage.link == :mesh)
+    and pair.driven.is_gear == (stage.link == :mesh)
+    and pair.driver.level == pair.driven.level
     and pair.driver.speed == speeds[index]
     and pair.driven.speed == speeds[index + 1]
+}
+
+// As many teeth pass on one wheel as on the other, and only an open belt keeps the direction.
+spec fn passes_as_many_teeth(pair: Pair) -> Bool {
+  (a, b) = (pair.driver, pair.driven)
+  teeth = a.speed.top * a.teeth * b.speed.bottom
+  b.speed.top * b.teeth * a.speed.bottom == if pair.link == :open_belt { teeth } else { -teeth }
 }
 
 // Puts the train's wheels on axles at the given points, or fails with a Fault.
@@ -56,7 +74,11 @@ pub fn Machine.wheels(self) -> List<Wheel> {
 }
 
 // An idler is in two stages, and so is listed twice.
-fn wheels_of(pairs: [Pair]) -> List<Wheel> { pairs.flat_map(pair => [pair.driver, pair.driven]) }
+fn wheels_of(pairs: [Pair]) -> List<Wheel> {
+  claim every pair in pairs { result.has(pair.driver) and result.has(pair.driven) }
+
+  pairs.flat_map(pair => [pair.driver, pair.driven])
+}
 
 fn set_out(stages: [Stage], axles: [Point]) -> List<Pair> {
   require axles.size == stages.size + 1
@@ -64,6 +86,10 @@ fn set_out(stages: [Stage], axles: [Point]) -> List<Pair> {
   claim every i, pair in result { builds(pair, stages[i], i, train.speeds(stages)) }
   claim every i, pair in result {
     pair.driver.center == axles[i] and pair.driven.center == axles[i + 1]
+  }
+
+  claim every i in 1..result.size {
+    (result[i].driver.level == result[i - 1].driven.level) == train.follows_idler(stages, i)
   }
 
   speeds = train.speeds(stages)
@@ -136,30 +162,45 @@ fn has_room(belt: Pair, pairs: [Pair]) -> Bool {
   belt.sweep().all(disc => obstacles.all(obstacle => disc.is_clear_of(obstacle)))
 }
 
-// The harm that the inspection is there to prevent, in terms of the wheels alone. Wherever the
-// teeth of two wheels can reach each other, they're of one size and move at one speed.
+// The rest of this file is the harm that the inspection is there to prevent. It's stated in terms
+// of the wheels alone, with a geometry of its own, so that one slip can't change both.
+
+spec fn square(n: Int) -> Int { n * n }
+
+spec fn apart_squared(a: Wheel, b: Wheel) -> Int {
+  square(a.center.x - b.center.x) + square(a.center.y - b.center.y)
+}
+
+// Every tooth is of one size. It adds 65 to its wheel's pitch radius, and stands 130 beyond it.
+spec fn pitch(wheel: Wheel) -> Int { 65 * wheel.teeth }
+spec fn tips(wheel: Wheel) -> Int { pitch(wheel) + 130 }
+
+spec fn are_within_reach(a: Wheel, b: Wheel) -> Bool {
+  apart_squared(a, b) <= square(tips(a) + tips(b))
+}
+
+// Nothing turns without being driven: the two gears of a stage do mesh.
+pub proof fn each_stage_meshes(machine: Machine, index: Int) {
+  require 0 <= index < machine.pairs.size and machine.pairs[index].link == :mesh
+
+  spec (a, b) = (machine.pairs[index].driver, machine.pairs[index].driven)
+  claim a.is_gear and b.is_gear and a.level == b.level
+  claim apart_squared(a, b) == square(pitch(a) + pitch(b))
+}
+
+// Wherever the teeth of two wheels can reach each other, they're of one size and move at one speed.
 pub proof fn teeth_never_clash(machine: Machine, a: Wheel, b: Wheel) {
   require wheels_of(machine.pairs).has(a) and wheels_of(machine.pairs).has(b)
-  require a != b and a.level == b.level
-
-  spec reach = a.radius() + b.radius() + 2 * parts.tooth_height
-
-  require a.center.distance_squared(b.center) <= reach * reach
-
+  require a != b and a.level == b.level and are_within_reach(a, b)
   claim a.radius() * b.teeth == b.radius() * a.teeth
-  claim a.center.distance_squared(b.center) == (a.radius() + b.radius()) * (a.radius() + b.radius())
-  claim a.speed.top * a.radius() * b.speed.bottom + b.speed.top * b.radius() * a.speed.bottom == 0
+  claim apart_squared(a, b) == square(pitch(a) + pitch(b))
+  claim a.speed.top * pitch(a) * b.speed.bottom + b.speed.top * pitch(b) * a.speed.bottom == 0
 }
 
 // Nor can they reach each other at all, unless they're the two gears of one stage.
 pub proof fn only_a_stage_meshes(machine: Machine, a: Wheel, b: Wheel) {
   require wheels_of(machine.pairs).has(a) and wheels_of(machine.pairs).has(b)
-  require a != b and a.level == b.level
-
-  spec reach = a.radius() + b.radius() + 2 * parts.tooth_height
-
-  require a.center.distance_squared(b.center) <= reach * reach
-
+  require a != b and a.level == b.level and are_within_reach(a, b)
   claim any i, pair in machine.pairs {
     machine.stages[i].link == :mesh
       and (pair.driver == a and pair.driven == b or pair.driver == b and pair.driven == a)
@@ -170,10 +211,6 @@ pub proof fn only_a_stage_meshes(machine: Machine, a: Wheel, b: Wheel) {
 // away.
 pub proof fn strangers_never_touch(machine: Machine, a: Wheel, b: Wheel) {
   require wheels_of(machine.pairs).has(a) and wheels_of(machine.pairs).has(b)
-
-  spec apart = a.center.distance_squared(b.center)
-  spec tips = a.radius() + parts.tooth_height
-  spec both_tips = tips + b.radius() + parts.tooth_height
-  claim if a.axle != b.axle { apart > tips * tips }
-  claim if (a.axle - b.axle).abs() > 1 { apart > both_tips * both_tips }
+  claim if a.axle != b.axle { apart_squared(a, b) > square(tips(a)) }
+  claim if (a.axle - b.axle).abs() > 1 { not are_within_reach(a, b) }
 }

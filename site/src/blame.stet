@@ -11,11 +11,56 @@ pub type Slip = wrong_way | upside_down | missed_axle | ignored_sizes | skipped
 // A misreading of one stage, and the answer that it leads to.
 pub data Suspect { stage: Int, slip: Slip, outcome: Ratio }
 
+spec fn reverses(stage: Stage) -> Bool { stage.link != :open_belt }
+
+// Whether `seen` is the stage at `index` with this slip made, and no other. It follows the words
+// that finding.stet tells the player.
+spec fn is_as_told(stages: [Stage], index: Int, slip: Slip, seen: Stage) -> Bool {
+  real = stages[index]
+  keeps_direction = reverses(seen) == reverses(real)
+  match slip {
+    // "missed that the gears turn opposite ways", or the like for a belt
+    :wrong_way => not keeps_direction and seen.driver == real.driver and seen.driven == real.driven
+    // "reversed the ratio"
+    :upside_down => keeps_direction and seen.driver == real.driven and seen.driven == real.driver
+    // "overlooked the shared axle, where a wheel of 15 teeth takes over from one of 27"
+    :missed_axle => keeps_direction
+      and seen.driven == real.driven
+      and seen.driver == (if index == 0 { real.driver } else { stages[index - 1].driven })
+    // "overlooked that the wheels differ in size"
+    :ignored_sizes => keeps_direction and seen.driver == seen.driven
+    // "overlooked it altogether"
+    :skipped => not reverses(seen) and seen.driver == seen.driven
+  }
+}
+
+// Whether the stage has the very thing that the player is said to have missed.
+spec fn is_there_to_miss(stages: [Stage], index: Int, slip: Slip) -> Bool {
+  match slip {
+    :upside_down | :ignored_sizes => stages[index].driver != stages[index].driven
+    :missed_axle => index > 0 and stages[index].driver != stages[index - 1].driven
+    :wrong_way | :skipped => true
+  }
+}
+
+// Whether making the suspect's slip at its stage, and reading the rest rightly, gives its outcome.
+pub spec fn accounts_for(question: Question, stages: [Stage], suspect: Suspect) -> Bool {
+  Suspect { stage, slip, outcome } = suspect
+  if not 0 <= stage < stages.size { return false }
+  seen = misread(stages, stage, slip)
+  seen == stages.with_item_at(stage, seen[stage])
+    and is_as_told(stages, stage, slip, seen[stage])
+    and is_there_to_miss(stages, stage, slip)
+    and outcome == question.answer(seen)
+}
+
 // The train as the player would have seen it, had they made this slip at one stage.
 fn misread(stages: [Stage], index: Int, slip: Slip) -> List<Stage> {
   require 0 <= index < stages.size
   claim result.size == stages.size
   claim every i in 0..stages.size { i == index or result[i] == stages[i] }
+  claim is_as_told(stages, index, slip, result[index])
+  claim if not is_there_to_miss(stages, index, slip) { result == stages }
 
   stage = stages[index]
   var seen: List<Stage> = stages
@@ -44,6 +89,12 @@ fn misreadings(question: Question, stages: [Stage]) -> List<Suspect> {
       and it.outcome == question.answer(misread(stages, it.stage, it.slip))
   }
 
+  claim every index in 0..stages.size {
+    every slip: Slip {
+      any it in result { it.stage == index and it.slip == slip }
+    }
+  }
+
   var all = List<Suspect>()
   for index in 0..stages.size {
     for slip in Slip.all {
@@ -63,10 +114,10 @@ pub fn suspects(question: Question, stages: [Stage], guess: Ratio) -> List<Suspe
   require stages.size > 0
   spec answer = question.answer(stages)
   claim every it in result {
-    0 <= it.stage < stages.size
-      and it.outcome == question.answer(misread(stages, it.stage, it.slip))
-      and is_close(guess, it.outcome)
+    accounts_for(question, stages, it) and is_close(guess, it.outcome)
   }
+
+  claim every it in result { miss(guess, result[0].outcome) <= miss(guess, it.outcome) }
 
   claim every it in misreadings(question, stages) {
     is_close(guess, answer) or not is_close(guess, it.outcome) or result.has(it)
@@ -84,6 +135,10 @@ pub fn suspects(question: Question, stages: [Stage], guess: Ratio) -> List<Suspe
 
 // How far a guess is from an outcome, in thousandths of that outcome.
 fn miss(guess: Ratio, outcome: Ratio) -> Int {
+  spec apart = 1000 * (guess.top * outcome.bottom - outcome.top * guess.bottom).abs()
+  spec whole = outcome.top.abs() * guess.bottom
+  claim result * whole <= apart < (result + 1) * whole
+
   error = guess.top * outcome.bottom - outcome.top * guess.bottom
   1000 * error.abs() / (outcome.top.abs() * guess.bottom)
 }

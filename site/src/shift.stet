@@ -30,6 +30,14 @@ pub fn Attempt.points(self) -> Int {
 }
 
 pub fn Attempt.suspects(self) -> List<Suspect> {
+  spec puzzle = @round.puzzle
+  claim every it in result {
+    blame.accounts_for(puzzle.question, puzzle.machine.stages, it)
+      and @guess is some(given)
+      and scoring.is_close(given, it.outcome)
+      and not scoring.is_close(given, puzzle.answer())
+  }
+
   guess = @guess else return []
   blame.suspects(@round.puzzle.question, @round.puzzle.machine.stages, guess)
 }

@@ -4,8 +4,9 @@
 import ./entry
 import ./generator
 import ./lessons { Lesson }
+import ./readings
 import ./scene { Scene }
-import ./shift { last_bench }
+import ./shift { Round, last_bench }
 import ./tag_spots
 
 test "every machine of every bench keeps the rules" {
@@ -14,6 +15,7 @@ test "every machine of every bench keeps the rules" {
   puzzle = generator.generate(bench, lesson)
   generator.check_follows_a_plan(puzzle, lesson)
   entry.check_full_marks_can_be_won(puzzle)
+  readings.check_findings(Round { lesson, puzzle })
 
   drawn = Scene.of(puzzle)
   scene.check_only_stages_mesh(drawn)

@@ -23,6 +23,10 @@ pub fn wind(notches: Int, angle: F64) -> Int {
 
 // The notches after a key is pressed, or none if that key does nothing.
 pub fn nudge(question: Question, notches: Int, key: Str) -> Int? {
+  claim if result is some(moved) {
+    if question == :travel { -dial_end <= moved <= dial_end } else { 1 <= moved <= latest_meeting }
+  }
+
   (fine, coarse) = if question == :travel { (2, notches_per_turn / 4) } else { (1, 1) }
   step = match key {
     "ArrowRight" => fine

@@ -27,6 +27,12 @@ pub fn goes_same_way(guess: Ratio, answer: Ratio) -> Bool {
   guess.top > 0 and answer.top > 0 or guess.top < 0 and answer.top < 0
 }
 
+// The smaller of the two as a percentage of the larger, rounded down.
+spec fn percent_of(a: Ratio, b: Ratio) -> Int {
+  (left, right) = (a.top.abs() * b.bottom, b.top.abs() * a.bottom)
+  if left == right { 100 } else if left < right { 100 * left / right } else { 100 * right / left }
+}
+
 // The smaller of the guess and the answer is taken as a percentage of the larger. From 95 percent
 // up that earns full marks, and each percent below costs two points.
 pub fn points(guess: Ratio, answer: Ratio) -> Int {
@@ -34,6 +40,9 @@ pub fn points(guess: Ratio, answer: Ratio) -> Int {
   claim if guess == answer and answer.top != 0 { result == full_marks }
   claim if result == full_marks { is_close(guess, answer) }
   claim if guess.top * answer.top <= 0 { result == 0 }
+  claim if guess.top * answer.top > 0 {
+    result == (2 * percent_of(guess, answer) - 90).clamp(0, 100)
+  }
 
   if not goes_same_way(guess, answer) { return 0 }
   (guessed, wanted) = (guess.top.abs() * answer.bottom, answer.top.abs() * guess.bottom)
@@ -42,6 +51,16 @@ pub fn points(guess: Ratio, answer: Ratio) -> Int {
 }
 
 pub fn grade(entered: Ratio?, answer: Ratio) -> Grade {
+  claim (result == :unanswered) == (entered is none)
+
+  claim if entered is some(given) { (result == :wrong_way) == (given.top * answer.top <= 0) }
+
+  // A finding is held back by the grade, and a blamed stage by `is_close`, so these have to agree.
+  claim if entered is some(given) and result != :wrong_way {
+    (result is :spot_on | :close) == is_close(given, answer)
+      and (result == :spot_on) == (points(given, answer) == full_marks)
+  }
+
   guess = entered else return :unanswered
   if not goes_same_way(guess, answer) { return :wrong_way }
   if points(guess, answer) == full_marks { return :spot_on }

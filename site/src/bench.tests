@@ -1,18 +1,12 @@
 // These read the picture back from the page.
 import test_tabs { BrowserTab, css }
 import ./helpers { guess_travel, pass_rounds, start_shift }
-import ./plane { Spot }
+import ./outlines { spots_of }
 
 with test_tabs
 
 fn attribute(tab: BrowserTab, selector: Str, name: Str) -> Text {
   tab.attribute(css(selector), name) else panic("{selector} has no {name}")
-}
-
-// The spots of a path that's made of straight lines.
-fn spots_of(path: Str) -> List<Spot> {
-  numbers = path.words().list().filter_map(word => word.to_float())
-  List.filled_by(numbers.size / 2, i => Spot { x: numbers[2 * i], y: numbers[2 * i + 1] })
 }
 
 // How many turns a path makes about its origin.

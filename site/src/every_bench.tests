@@ -18,6 +18,7 @@ test "every machine of every bench keeps the rules" {
   readings.check_findings(Round { lesson, puzzle })
 
   drawn = Scene.of(puzzle)
+  scene.check_shows_the_train(drawn, puzzle.machine.stages)
   scene.check_only_stages_mesh(drawn)
   for turns in [0.0, 0.013, 0.377, 1.0] { scene.check_teeth_face_gaps(drawn, turns) }
   scene.check_wheels_are_clear(drawn)

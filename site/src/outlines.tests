@@ -1,6 +1,40 @@
+// The spots of a path that has no arcs.
+pub fn spots_of(path: Str) -> List<Spot> {
+  numbers = path.words().list().filter_map(word => word.to_float())
+  List.filled_by(numbers.size / 2, i => Spot { x: numbers[2 * i], y: numbers[2 * i + 1] })
+}
+
 test "a gear is drawn with as many teeth as it has" {
   teeth = each(12, 27, 48)
   expect gear(teeth).split('Q').list().size == 2 * teeth + 1
+}
+
+// A path is rounded to hundredths.
+const rounding = 0.02
+
+// The player judges by size, and scene.tests takes a gear's teeth to be where this finds them. Each
+// has seven spots: a root, the pitch circle and a shoulder, the tip, and the same three again.
+test "every gear has the same tooth, on a pitch circle as large as its count" {
+  teeth = each(10..=48)
+  radius = F64(teeth)
+  spots = spots_of(gear(teeth))
+  expect spots.size == 7 * teeth
+  for i, tooth in spots.chunks(7) {
+    expect (tooth[3] - polar(radius + 1.9, F64(i) / radius)).length() < rounding
+    expect tooth.all(spot => spot.length() < radius + 2.0)
+    expect [tooth[1], tooth[5]].all(spot => spot.length().is_near(radius, rounding))
+
+    // A gap is deep enough for another gear's tooth, and wider than it.
+    expect [tooth[0], tooth[6]].all(spot => spot.length() < radius - 2.0)
+    expect 2.8 < (tooth[5] - tooth[1]).length() < tau / 2.0
+  }
+}
+
+test "a pulley has as many teeth as its count, and is as large" {
+  teeth = each(10..=48)
+  tips = spots_of(pulley(teeth)).filter(spot => spot.length() > F64(teeth))
+  expect tips.size == 2 * teeth
+  expect tips.all(spot => spot.length().is_near(F64(teeth) + 0.2, rounding))
 }
 
 fn circle(x: F64, radius: F64) -> Circle { Circle { center: Spot { x }, radius } }

@@ -3,6 +3,7 @@
 import math
 import ./generator { generate }
 import ./lessons { Lesson }
+import ./train { Stage }
 
 // A tooth is drawn almost 2 units high, and a belt is 3 units wide.
 const tooth_tip = 2.0
@@ -171,6 +172,28 @@ pub fn check_belts_are_clear(scene: Scene) {
 
 test "no belt is drawn over a wheel or a belt on other axles" (seed: u16, lesson: Lesson) {
   check_belts_are_clear(Scene.of(generate(seed, lesson)))
+}
+
+// The picture is of the train that the answer comes from. A strand leaves one pulley's rim and
+// comes to the other's, and only a crossed belt's changes sides on the way.
+pub fn check_shows_the_train(scene: Scene, stages: [Stage]) {
+  expect scene.stages.size == stages.size
+  for i, drawn in scene.stages {
+    expect drawn.driver.teeth == stages[i].driver and drawn.driven.teeth == stages[i].driven
+    expect (drawn.belt is none) == (stages[i].link == :mesh)
+    belt = drawn.belt else continue
+    [start, end] = outlines.spots_of(belt.first_strand) else panic("a strand has two ends")
+    along = (end - start) / (end - start).length()
+    (from, to) = (start - drawn.driver.center, end - drawn.driven.center)
+    side = if stages[i].link == :crossed_belt { -1.0 } else { 1.0 }
+    expect (from - Spot { x: along.y, y: -along.x } * F64(drawn.driver.teeth)).length() < 0.05
+    expect (to - Spot { x: along.y, y: -along.x } * side * F64(drawn.driven.teeth)).length() < 0.05
+  }
+}
+
+test "each stage is drawn with its own wheels and belt" (seed: u16, lesson: Lesson) {
+  puzzle = generate(seed, lesson)
+  check_shows_the_train(Scene.of(puzzle), puzzle.machine.stages)
 }
 
 // An idler is the only wheel on its axle, and isn't at either end.

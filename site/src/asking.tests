@@ -69,6 +69,31 @@ test "with no guess, the round is lost, and the next has a fresh clock" {
   expect text_of(tab, ".countdown") == "16" and text_of(tab, ".readout") == "No guess yet"
 }
 
+// That's four seconds a stage, and eight more for a travel or eleven for a meeting.
+test "each round has its own time on the clock" {
+  tab = start_shift()
+  for i, seconds in [12, 16, 16, 15, 16, 20, 19, 24, 23, 28] {
+    if i > 0 { pass_rounds(tab, 1) }
+    expect text_of(tab, ".countdown") == "{seconds}"
+  }
+}
+
+test "each question is put, and its control reaches every answer" {
+  tab = start_shift()
+  expect text_of(tab, ".prompt").starts_with("The crank makes one turn clockwise. How far")
+  for (notches, words) in [(-300, "3 turns counterclockwise"), (300, "3 turns clockwise")] {
+    tab.type("Your guess", "{notches}")
+    expect text_of(tab, ".readout") == words
+  }
+
+  pass_rounds(tab, 3)
+  expect text_of(tab, ".prompt").ends_with("how many turns of the crank do they next meet?")
+  for turns in 2..=12 {
+    tab.click("{turns}")
+    expect text_of(tab, ".readout") == "{turns} turns of the crank"
+  }
+}
+
 test "the clock waits while the tab is hidden" {
   tab = start_shift()
   wait(2050ms)

@@ -1,7 +1,11 @@
 // These read the picture back from the page.
-import test_tabs { BrowserTab, css }
+import math
+import test_tabs { BrowserTab, css, open_tab }
+import ./generator
 import ./helpers { guess_travel, pass_rounds, start_shift }
+import ./lessons { Lesson }
 import ./outlines { spots_of }
+import ./plane { rotation }
 
 with test_tabs
 
@@ -18,6 +22,60 @@ fn winding(path: Str) -> F64 {
   }
 
   turns
+}
+
+// Ties the page to the scene, which every_bench.tests has measured.
+fn check_page_shows(tab: BrowserTab, scene: Scene, turns: F64) {
+  wheels = scene.stages.flat_map(stage => stage.wheels())
+  expect tab.count(css(".wheel")) == wheels.size
+  for wheel in wheels {
+    group = ".wheel:has(#shine-{wheel.axle}-{wheel.level})"
+    expect attribute(tab, group, "transform") == "translate({wheel.center.svg()})"
+    expect attribute(tab, "{group} .spin", "transform") == rotation(wheel.angle(turns))
+    outline = if wheel.is_gear { outlines.gear(wheel.teeth) } else { outlines.pulley(wheel.teeth) }
+    expect attribute(tab, "{group} .body", "d").starts_with(outline)
+
+    // What's drawn later lies on top.
+    for over in wheels.filter(other => other.level > wheel.level) {
+      expect tab.count(css("{group} ~ .wheel:has(#shine-{over.axle}-{over.level})")) == 1
+    }
+
+    if wheel.chalk is some(chalk) {
+      expect attribute(tab, "{group} .chalk-mark", "transform") == rotation(chalk)
+      expect attribute(tab, "{group} .stroke", "d").ends_with("V -{wheel.teeth}")
+    }
+  }
+
+  for stage in scene.stages {
+    belt = stage.belt else continue
+    stitches = ".stitches[d='{belt.loop_path}']"
+    moved = -(attribute(tab, stitches, "stroke-dashoffset").to_float() else panic("not a number"))
+    turned = stage.driver.angle(turns) - stage.driver.angle(0.0)
+    expect moved.is_near(turned * math.tau * F64(stage.driver.teeth), 0.01)
+  }
+}
+
+// Bench 156 once had two gears that meshed by accident.
+test "each round shows its bench's machine, which stands still until the guess is in" {
+  set_time_limit(120s)
+  number = each(42, 156, 9999)
+  tab = open_tab("/?bench={number}")
+  tab.click("Turn the sound off")
+  tab.click("Practice without the clock")
+  for lesson in Lesson.all {
+    puzzle = generator.generate(number, lesson)
+    scene = Scene.of(puzzle)
+    tab.press("up")
+    check_page_shows(tab, scene, 0.0)
+    tab.click("Turn the crank")
+    tab.click("Skip")
+    check_page_shows(
+      tab,
+      scene,
+      if lesson.question == :travel { 1.0 } else { puzzle.answer().to_float() },
+    )
+    tab.click(if lesson == :masterpiece { "See the day book" } else { "Next round" })
+  }
 }
 
 test "each gear is drawn with its own number of teeth" {

@@ -27,10 +27,7 @@ proof fn nothing_is_left_in_common(top: Int, bottom: Int, common: Int, left: Int
   claim left == 1
 
   spec larger = common * left
-  prove top == top / common / left * larger and bottom == bottom / common / left * larger
   prove top % larger == 0 and bottom % larger == 0
-  prove 0 < larger <= bottom
-  prove common % larger == 0
 }
 
 pub fn Ratio.times(self, other: Ratio) -> Ratio {

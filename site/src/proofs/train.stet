@@ -1,21 +1,6 @@
 // Why the meeting that's worked out from tooth counts is the first one that the wheels come to.
 part of train
 
-proof fn cancel(a: Int, b: Int, factor: Int) {
-  require factor != 0 and a * factor == b * factor
-  claim a == b
-}
-
-proof fn multiple_divides(n: Int, times: Int, divisor: Int) {
-  require divisor > 0 and n == times * divisor
-  claim n % divisor == 0
-}
-
-proof fn sign_is_ignored(n: Int, divisor: Int) {
-  require divisor > 0
-  claim (-n % divisor == 0) == (n % divisor == 0)
-}
-
 // If a/b is a whole number, then so is the equal fraction c/d.
 proof fn equal_fraction_is_whole(a: Int, b: Int, c: Int, d: Int) {
   require b > 0 and d > 0 and a * d == c * b and a % b == 0
@@ -23,9 +8,6 @@ proof fn equal_fraction_is_whole(a: Int, b: Int, c: Int, d: Int) {
 
   spec whole = a / b
   prove a == whole * b
-  multiply_both_sides(a, whole * b, d)
-  cancel(c, whole * d, b)
-  multiple_divides(c, whole, d)
 }
 
 // When the driver has made whole turns, the driven wheel is back just if the teeth that have passed
@@ -38,9 +20,6 @@ proof fn back_together(stage: Stage, driver: Ratio, driven: Ratio, time: Ratio, 
   spec (top, bottom) = (driven.top * time.top, driven.bottom * time.bottom)
   spec size = driven.top.abs() * time.top
   spec teeth = turns * stage.driver
-  prove bottom > 0
-  prove driven.top.abs() * stage.driven * driver.bottom
-    == driver.top.abs() * stage.driver * driven.bottom
   multiply_both_sides(
     driven.top.abs() * stage.driven * driver.bottom,
     driver.top.abs() * stage.driver * driven.bottom,
@@ -51,9 +30,7 @@ proof fn back_together(stage: Stage, driver: Ratio, driven: Ratio, time: Ratio, 
     turns * (driver.bottom * time.bottom),
     stage.driver * driven.bottom,
   )
-  cancel(size * stage.driven, teeth * bottom, driver.bottom)
   prove size == top or size == -top
-  sign_is_ignored(top, bottom)
   if size % bottom == 0 { equal_fraction_is_whole(size, bottom, teeth, stage.driven) }
   if teeth % stage.driven == 0 { equal_fraction_is_whole(teeth, stage.driven, size, bottom) }
 }
@@ -87,19 +64,14 @@ proof fn none_is_sooner(
   spec (top, bottom) = (speed * other.top, driver.bottom * other.bottom)
   prove top > 0 and bottom > 0
   prove top == driver.top * other.top or top == -(driver.top * other.top)
-  sign_is_ignored(driver.top * other.top, bottom)
-  prove top % bottom == 0
   spec other_turns = top / bottom
-  prove top == other_turns * bottom
-  prove other_turns >= 1
   back_together(stage, driver, driven, other, other_turns)
   no_fewer(stage, turns, other_turns)
   mul_monotonic(turns, other_turns, bottom * time.bottom)
   multiply_both_sides(speed * time.top, turns * (driver.bottom * time.bottom), other.bottom)
-  multiply_both_sides(top, other_turns * bottom, time.bottom)
-  prove time.top * other.bottom * speed <= other.top * time.bottom * speed
 }
 
+// The driver's fewest turns bring both wheels back, and nothing does sooner.
 proof fn fewest_turns_meet_first(
   stage: Stage,
   driver: Ratio,
@@ -111,13 +83,6 @@ proof fn fewest_turns_meet_first(
   require driver.top.abs() * time.top == turns * (driver.bottom * time.bottom)
   claim is_first_meeting(driver, driven, time)
 
-  prove time.top > 0
-
-  multiple_divides(
-    driver.top * time.top,
-    if driver.top > 0 { turns } else { -turns },
-    driver.bottom * time.bottom,
-  )
   back_together(stage, driver, driven, time, turns)
   prove every other: Ratio {
     if other.top > 0 and is_back(driver, other) and is_back(driven, other) {

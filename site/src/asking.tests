@@ -1,4 +1,4 @@
-import test_tabs { BrowserTab, css, wait }
+import test_tabs { BrowserTab, css, open_tab, wait }
 import ./generator
 import ./helpers { pass_rounds, start_shift, text_of }
 import ./plane
@@ -143,4 +143,12 @@ test "a finger winds the dial, and doesn't scroll the page" {
   tab.finger_move(css(".bench"), bottom.x, bottom.y)
   tab.finger_up()
   expect text_of(tab, ".readout") == "0.5 turns clockwise"
+}
+
+test "the keys still work after the sound is turned off" {
+  tab = open_tab("/?bench=42")
+  tab.click("Start a shift")
+  tab.click("Turn the sound off")
+  tab.press("up")
+  expect text_of(tab, ".readout") == "0.25 turns clockwise"
 }

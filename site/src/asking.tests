@@ -152,3 +152,47 @@ test "the keys still work after the sound is turned off" {
   tab.press("up")
   expect text_of(tab, ".readout") == "0.25 turns clockwise"
 }
+
+type Detour = sound_button | staying | title | slate | ticket | tabbing_back
+
+fn take_detour(tab: BrowserTab, detour: Detour) {
+  match detour {
+    :sound_button => {
+      tab.click("Turn the sound on")
+      tab.click("Turn the sound off")
+    }
+    :staying => {
+      tab.click("Back to the start")
+      tab.click("Stay")
+    }
+    :title => tab.click(css("h1"))
+    :slate => tab.click(css(".ledge"))
+    :ticket => tab.click(css(".prompt"))
+    :tabbing_back => tab.press("shift+tab")
+  }
+}
+
+test "wherever the player has been on the page, the arrows and Enter make the guess" {
+  set_time_limit(120s)
+  (round, guess) = each((2, "0.5 turns clockwise"), (4, "2 turns of the crank"))
+  detour = each(Detour.all)
+  tab = start_shift()
+  pass_rounds(tab, round - 1)
+  for _ in 0..2 {
+    take_detour(tab, detour)
+    tab.press("up")
+  }
+
+  tab.press("enter")
+  expect text_of(tab, ".guessed") == guess
+}
+
+test "Enter on a button of the masthead presses that button, and gives no guess" {
+  tab = start_shift()
+  pass_rounds(tab, 1)
+  tab.press("up")
+  tab.press_in("Back to the start", "enter")
+  tab.press("up")
+  tab.click("Stay")
+  expect text_of(tab, ".readout") == "0.25 turns clockwise"
+}

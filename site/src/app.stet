@@ -7,17 +7,13 @@ import ./summary { Summary }
 import ./welcome { Welcome }
 
 view Page() {
-  <div class="workshop light">
+  // Keys are heard out here, so that they work wherever the focus is.
+  <div class="workshop light" on.keydown={game.press(event)}>
     <Masthead/>
     match game.screen {
       :summary => <Summary shift={game.shift}/>
       :welcome => <Welcome/>
-      :asking(round) => <Asking
-        key={round.lesson}
-        round={round}
-        is_timed={game.shift.is_timed}
-        on.answer={game.answer(value)}
-      />
+      :asking(round) => <Asking key={round.lesson} round={round} is_timed={game.shift.is_timed}/>
       :revealing(attempt) => <Revealing
         key={attempt.round.lesson}
         attempt={attempt}

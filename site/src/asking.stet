@@ -4,6 +4,7 @@ import ./chalk { CrankArrow, DialFace, GuessTrail, MeetingPoint }
 import ./countdown { Countdown }
 import ./crib { Crib }
 import ./entry { dial_end, notches_per_turn }
+import ./game
 import ./plane { Spot }
 import ./puzzle { latest_meeting, most_travel }
 import ./ratio { Ratio }
@@ -12,38 +13,24 @@ import ./shift { Round, round_count }
 import ./sound
 import ./wording
 
-pub view Asking(round: Round, is_timed: Bool, on.answer: Ratio?) {
-  var notches = 0
+pub view Asking(round: Round, is_timed: Bool) {
   live question = round.puzzle.question
   live scene = Scene.of(round.puzzle)
-  live guess = entry.guess_of(@question, @notches)
-  live readout = @guess.map(it => wording.amount(@question, it)) else "No guess yet"
+  live readout = game.guess.map(it => wording.amount(@question, it)) else "No guess yet"
 
   // A ratchet clicks for every twentieth of a turn on the dial.
-  live pawl = if @question == :travel { @notches / 5 } else { @notches }
+  live pawl = if @question == :travel { game.notches / 5 } else { game.notches }
 
   task click_round {
     restart on @pawl
 
-    if @notches != 0 { sound.ratchet() }
+    if game.notches != 0 { sound.ratchet() }
   }
 
-  fn press(event: KeyEvent) {
-    if event.alt or event.ctrl or event.meta { return }
-    if event.key == "Enter" {
-      if @guess is none { return }
-      on.answer(@guess)
-    } else {
-      @notches = entry.nudge(@question, @notches, event.key) else return
-    }
-
-    event.prevent_default()
-  }
-
-  <main tabindex="-1" autofocus on.keydown={press(event)}>
+  <main id="round" tabindex="-1" autofocus>
     <div class="slate">
       if @question == :travel {
-        <WindingBench scene={@scene} notches={edit @notches}/>
+        <WindingBench scene={@scene}/>
       } else {
         <Bench scene={@scene} turns={0.0} aria-label="The machine, standing still">
           <CrankArrow scene={@scene}/>
@@ -59,20 +46,20 @@ pub view Asking(round: Round, is_timed: Bool, on.answer: Ratio?) {
           <h2>{round.lesson.title}</h2>
         </hgroup>
         if is_timed {
-          <Countdown seconds={round.puzzle.seconds()} on.expire={on.answer(@guess)}/>
+          <Countdown seconds={round.puzzle.seconds()} on.expire={game.answer()}/>
         }
       </header>
       <p class="prompt">{wording.prompt(@question)}</p>
       <p class="tip">{round.lesson.tip}</p>
       <div class="reminder"><Crib/></div>
-      <output class="readout" class.blank={@guess is none}>{@readout}</output>
+      <output class="readout" class.blank={game.guess is none}>{@readout}</output>
       if @question == :travel {
-        <TravelSlider notches={edit @notches} readout={@readout}/>
+        <TravelSlider readout={@readout}/>
       } else {
-        <TurnPicker notches={edit @notches}/>
+        <TurnPicker/>
       }
       <footer>
-        <button class="primary" disabled={@guess is none} on.click={on.answer(@guess)}>
+        <button class="primary" disabled={game.guess is none} on.click={game.answer()}>
           "Turn the crank"
         </button>
       </footer>
@@ -81,7 +68,7 @@ pub view Asking(round: Round, is_timed: Bool, on.answer: Ratio?) {
 }
 
 // A press or a drag anywhere on the slate winds the dial toward the pointer.
-view WindingBench(scene: Scene, edit notches: Int) {
+view WindingBench(scene: Scene) {
   var holder: Int? = none
 
   fn follow(event: PointerEvent) {
@@ -90,7 +77,9 @@ view WindingBench(scene: Scene, edit notches: Int) {
     from_axle = spot - scene.last_wheel().center
 
     // Right on the axle, the least tremor would spin the dial.
-    if from_axle.length() > 2.0 * scene.unit { @notches = entry.wind(@notches, from_axle.angle()) }
+    if from_axle.length() > 2.0 * scene.unit {
+      game.set_notches(entry.wind(game.notches, from_axle.angle()))
+    }
   }
 
   fn take_hold(event: PointerEvent) {
@@ -111,11 +100,11 @@ view WindingBench(scene: Scene, edit notches: Int) {
   >
     <CrankArrow scene={scene}/>
     <DialFace scene={scene}/>
-    <GuessTrail scene={scene} turns={F64(@notches) / F64(notches_per_turn)} has_handle={true}/>
+    <GuessTrail scene={scene} turns={F64(game.notches) / F64(notches_per_turn)} has_handle={true}/>
   </Bench>
 }
 
-view TravelSlider(edit notches: Int, readout: Text) {
+view TravelSlider(readout: Text) {
   <div class="travel-slider">
     <input
       type="range"
@@ -123,7 +112,8 @@ view TravelSlider(edit notches: Int, readout: Text) {
       aria-valuetext={readout}
       min={-dial_end}
       max={dial_end}
-      value={edit @notches}
+      value={game.notches}
+      on.input={game.set_notches(value)}
     />
     <div class="scale" aria-hidden="true">
       for turns in -most_travel..=most_travel {
@@ -136,7 +126,7 @@ view TravelSlider(edit notches: Int, readout: Text) {
 }
 
 // Radio buttons have their own use for the arrow keys, so those stop here.
-view TurnPicker(edit notches: Int) {
+view TurnPicker() {
   <div
     class="turn-picker"
     role="radiogroup"
@@ -144,8 +134,13 @@ view TurnPicker(edit notches: Int) {
     on.keydown={if event.key != "Enter" { event.stop_propagation() }}
   >
     for turns in 1..=latest_meeting {
-      <label class.chosen={@notches == turns}>
-        <input type="radio" name="turns" checked={@notches == turns} on.change={@notches = turns}/>
+      <label class.chosen={game.notches == turns}>
+        <input
+          type="radio"
+          name="turns"
+          checked={game.notches == turns}
+          on.change={game.set_notches(turns)}
+        />
         "{turns}"
       </label>
     }

@@ -1,7 +1,7 @@
 // The shift that's being played, and the screen that's showing.
 import browser
 import router
-import ./ratio { Ratio }
+import ./entry
 import ./saved
 import ./shift { Attempt, BenchNumber, Round, Shift, last_bench }
 
@@ -9,6 +9,14 @@ pub type Screen = welcome | asking(Round) | revealing(Attempt) | summary
 
 pub var screen = Screen.welcome
 pub var shift = Shift(1, true)
+
+// The guess that's being made in the round that's being asked.
+pub var notches = 0
+pub live guess = if @screen is :asking(round) {
+  entry.guess_of(round.puzzle.question, @notches)
+} else {
+  none
+}
 
 // How many of the shift's attempts have had their verdict shown.
 pub var judged_count = 0
@@ -28,12 +36,30 @@ pub fn start(is_timed: Bool = true) {
 }
 
 pub fn go_on() {
+  @notches = 0
   @screen = if @shift.next_round() is some(round) { :asking(round) } else { :summary }
 }
 
-pub fn answer(guess: Ratio?) {
+pub fn set_notches(chosen: Int) { @notches = chosen }
+
+// The arrows move the guess, and Enter gives it.
+pub fn press(event: KeyEvent) {
   :asking(round) = @screen else return
-  attempt = Attempt { round, guess }
+  if event.alt or event.ctrl or event.meta { return }
+  if event.key == "Enter" {
+    if @guess is none { return }
+    answer()
+  } else {
+    @notches = entry.nudge(round.puzzle.question, @notches, event.key) else return
+  }
+
+  event.prevent_default()
+}
+
+// Gives the guess as it stands.
+pub fn answer() {
+  :asking(round) = @screen else return
+  attempt = Attempt { round, guess: @guess }
   @shift.record(attempt)
   @screen = :revealing(attempt)
   if @shift.is_over() { finish() }

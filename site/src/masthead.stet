@@ -23,7 +23,14 @@ pub view Masthead() {
     game.leave()
   }
 
-  <header>
+  // Enter is for the button that has the focus. An arrow takes the focus back to the round, so that
+  // the Enter which follows it turns the crank.
+  fn press(event: KeyEvent) {
+    if event.key == "Enter" { event.stop_propagation() }
+    if event.key.starts_with("Arrow") and game.screen is :asking(_) { Window.focus("round") }
+  }
+
+  <header on.keydown={press(event)}>
     <h1>"Where the Chalk Marks Meet"</h1>
     if game.screen is not :welcome {
       <Progress/>

@@ -103,3 +103,11 @@ test "nothing that's pressed at random breaks the page" {
   set_time_limit(120s)
   start_shift().run_random_steps(60)
 }
+
+test "leaving after the last guess asks first, since the day book would be lost" {
+  tab = start_shift(button: "Practice without the clock")
+  pass_rounds(tab, 9)
+  guess_travel(tab, 75)
+  tab.click("Back to the start")
+  expect text_of(tab, "dialog p") == "Its day book will be lost."
+}

@@ -1,4 +1,4 @@
-import test_tabs { css, open_tab, wait }
+import test_tabs { BrowserTab, css, open_tab, wait }
 import ./helpers { guess_travel, pass_rounds, play_shift, start_shift, text_of }
 
 with test_tabs
@@ -110,4 +110,33 @@ test "leaving after the last guess asks first, since the day book would be lost"
   guess_travel(tab, 75)
   tab.click("Back to the start")
   expect text_of(tab, "dialog p") == "Its day book will be lost."
+}
+
+fn check_leaving_can_be_declined(tab: BrowserTab) {
+  before = tab.screen()
+  tab.click("Back to the start")
+  expect tab.is_visible("Leave this shift?")
+  tab.click("Stay")
+  expect tab.screen() == before
+}
+
+test "from the first guess on, no screen but the day book itself is left without a question" {
+  set_time_limit(120s)
+  tab = start_shift(button: each("Start a shift", "Practice without the clock"))
+  for round in 1..=10 {
+    if round > 1 { check_leaving_can_be_declined(tab) }
+    tab.press("up")
+    tab.press("enter")
+    check_leaving_can_be_declined(tab)
+    tab.click("Skip")
+    check_leaving_can_be_declined(tab)
+    tab.click(if round < 10 { "Next round" } else { "See the day book" })
+  }
+
+  tab.click("2. The idler")
+  check_leaving_can_be_declined(tab)
+  tab.click("Skip")
+  tab.click("See the day book")
+  tab.click("Back to the start")
+  expect tab.is_visible("Practice without the clock")
 }

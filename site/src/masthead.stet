@@ -9,11 +9,12 @@ pub view Masthead() {
   live sound_label = if saved.is_muted { "Turn the sound on" } else { "Turn the sound off" }
 
   fn leave() {
-    has_progress = not game.shift.attempts.is_empty() and not game.shift.is_over()
+    has_progress = not game.shift.attempts.is_empty() and game.screen is not :summary
+    lost = if game.shift.is_over() { "day book" } else { "score" }
     if has_progress
         and not await dialog.confirm(
           "Leave this shift?",
-          detail: "Its score will be lost.",
+          detail: "Its {lost} will be lost.",
           accept: "Leave",
           decline: "Stay",
         ) {

@@ -196,3 +196,12 @@ test "Enter on a button of the masthead presses that button, and gives no guess"
   tab.click("Stay")
   expect text_of(tab, ".readout") == "0.25 turns clockwise"
 }
+
+// This is what an iPhone SE leaves for a page.
+test "on a short phone, the later meetings aren't hidden behind the button" {
+  tab = start_shift()
+  tab.resize(375, 553)
+  pass_rounds(tab, 3)
+  twelve = tab.bounding_box(css(".turn-picker label", text: "12"))
+  expect twelve.y + twelve.height <= tab.bounding_box("Turn the crank").y
+}

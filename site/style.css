@@ -37,7 +37,7 @@ body {
   gap: 0.9rem;
   box-sizing: border-box;
   height: 100dvh;
-  min-height: 36rem;
+  min-height: 32rem;
   max-width: 110rem;
   margin: 0 auto;
   padding: 0.9rem 1.5rem 1.5rem;
@@ -46,7 +46,7 @@ body {
 
 main {
   display: grid;
-  grid-template-columns: minmax(0, 1fr) clamp(22rem, 29vw, 26rem);
+  grid-template-columns: minmax(0, 1fr) min(clamp(22rem, 29vw, 26rem), 50%);
   grid-template-rows: minmax(0, 1fr);
   gap: 1.4rem;
   outline: none;
@@ -54,6 +54,7 @@ main {
 
 /* The slate that the machine is mounted on. */
 .slate {
+  container-type: inline-size;
   position: relative;
   display: flex;
   flex-direction: column;
@@ -141,7 +142,6 @@ main {
 :where(.ticket) > footer {
   position: sticky;
   bottom: 0;
-  order: 2;
   display: grid;
   gap: 0.5rem;
   margin: auto -0.4rem 0;
@@ -208,7 +208,8 @@ main input[type="range"]::-moz-range-thumb {
 @media (max-width: 52rem) and (orientation: portrait) {
   :root { --ticket-padding: 0.75rem; --font-size: 16px; }
   .workshop { gap: 0.4rem; padding: 0.4rem 0.5rem 0.5rem; }
-  main { grid-template: min(86vw, 44dvh) minmax(0, 1fr) / minmax(0, 1fr); gap: 0.6rem; }
+  /* The slate gives way on a short phone, to leave the ticket room for a question and its answers. */
+  main { grid-template: min(86vw, 44dvh, max(100dvh - 21.5rem, 11rem)) minmax(0, 1fr) / minmax(0, 1fr); gap: 0.6rem; }
   .slate { border-width: 5px; }
   .slate::after { display: none; }
   .ledge { height: 2.1rem; padding: 0 0.6rem; font-size: 0.85rem; }

@@ -169,7 +169,9 @@ test "in any window, a round can be read and answered without scrolling" {
   pass_rounds(tab, each(0, 3))
   tab.press("down")
   for (width, height) in window_sizes {
-    check_in_view(tab, width, height, [".bench", ".countdown", ".prompt", "button, input"])
+    check_in_view(tab, width, height, [
+      ".bench", ".countdown", ".prompt", ".readout", "button, input",
+    ])
   }
 }
 

@@ -1,7 +1,6 @@
 .prompt { font-size: 1.12rem; }
 
 .readout {
-  margin-top: auto;
   color: var(--blue-ink);
   font-size: 1.45rem;
   font-weight: 600;
@@ -41,7 +40,7 @@
 .turn-picker label:has(:focus-visible) { outline: 2px solid var(--blue-ink); outline-offset: 2px; }
 .turn-picker label.chosen { border-color: var(--blue-ink); background: var(--blue-ink); color: #fff; }
 
-footer { margin-top: -0.3rem; }
+footer { gap: 0.85rem; }
 
 .tip {
   padding: 0.1rem 0 0.1rem 0.8rem;
@@ -53,7 +52,16 @@ footer { margin-top: -0.3rem; }
 @media (max-width: 52rem) {
   .prompt { font-size: 1rem; }
   .readout { font-size: 1.25rem; }
-  .tip { order: 1; font-size: 0.95rem; }
+  .tip { font-size: 0.95rem; }
+  footer { gap: 0.5rem; }
+}
+
+@media (max-height: 42rem) and (orientation: portrait), (max-height: 26rem) {
+  .prompt { font-size: 0.92rem; line-height: 1.25; }
+  .readout { font-size: 1.1rem; line-height: 1.1; }
+  .turn-picker { gap: 0.25rem; }
+  .turn-picker label { height: 2rem; }
+  footer { gap: 0.3rem; }
 }
 
 /* The crib is only shown where there's room to spare. */

@@ -52,13 +52,14 @@ pub view Asking(round: Round, is_timed: Bool) {
       <p class="prompt">{wording.prompt(@question)}</p>
       <p class="tip">{round.lesson.tip}</p>
       <div class="reminder"><Crib/></div>
-      <output class="readout" class.blank={game.guess is none}>{@readout}</output>
-      if @question == :travel {
-        <TravelSlider readout={@readout}/>
-      } else {
-        <TurnPicker/>
-      }
+      // The footer stays in view, so no answer has to be scrolled to while the clock runs.
       <footer>
+        <output class="readout" class.blank={game.guess is none}>{@readout}</output>
+        if @question == :travel {
+          <TravelSlider readout={@readout}/>
+        } else {
+          <TurnPicker/>
+        }
         <button class="primary" disabled={game.guess is none} on.click={game.answer()}>
           "Turn the crank"
         </button>

@@ -13,6 +13,7 @@
 .by-hand button:hover { background: rgb(255 255 255 / 0.12); }
 .by-hand :focus-visible { outline-color: var(--brass); }
 
-@media (max-width: 40rem) {
+@container (max-width: 32rem) {
+  .by-hand { gap: 0.3rem; padding-right: 0.3rem; }
   .by-hand span { display: none; }
 }

@@ -98,3 +98,11 @@ test "a belt moves as far as its pulley's teeth do" {
   offset = tab.attribute(css(".belt path:last-child"), "stroke-dashoffset") else ""
   expect (offset.to_float() else 0.0).is_near(-32.0 * 2.0 * pi, 0.01)
 }
+
+test "the keys go on turning the crank by hand after their first press" {
+  tab = start_shift()
+  for key in ["down", "enter"] { tab.press(key) }
+  tab.press_in("Turn the crank by hand", "right")
+  for _ in 0..2 { tab.press("right") }
+  expect tab.value("Turn the crank by hand") == "3"
+}

@@ -106,3 +106,20 @@ test "the keys go on turning the crank by hand after their first press" {
   for _ in 0..2 { tab.press("right") }
   expect tab.value("Turn the crank by hand") == "3"
 }
+
+test "however the run ends, the verdict leaves the focus on a control that the player has gone to" {
+  tab = start_shift()
+  tab.set_reduced_motion(each(false, true))
+  for key in ["down", "enter"] { tab.press(key) }
+  control = each("Turn the crank by hand", "Run again")
+  tab.focus(control)
+  if each(false, true) { tab.press(each("right", "space")) }
+  wait(5s)
+  expect text_of(tab, ".verdict") == "Too few turns" and tab.is_focused(control)
+}
+
+test "a player who goes past those controls to skip the run is offered the next round" {
+  tab = start_shift()
+  for key in ["down", "enter", "tab", "tab", "tab", "enter"] { tab.press(key) }
+  expect text_of(tab, ".verdict") == "Too few turns" and tab.is_focused("Next round")
+}

@@ -30,6 +30,7 @@ fn run_ms(attempt: Attempt) -> F64 {
 pub view Revealing(attempt: Attempt, onward: Str, on.verdict, on.leave) {
   var step = 0
   var is_judged = false
+  var is_focus_on_slate = false
   live last_step = crank_turns(attempt) * steps_per_turn
   live cranked = Ratio(@step, steps_per_turn)
   live stages = attempt.round.puzzle.machine.stages
@@ -48,6 +49,9 @@ pub view Revealing(attempt: Attempt, onward: Str, on.verdict, on.leave) {
     @is_judged = true
     sound.bell(attempt.grade())
     on.verdict()
+
+    // Someone who has gone to the crank's controls is left to use them.
+    if not @is_focus_on_slate { Window.focus("onward") }
   }
 
   action run() {
@@ -87,7 +91,11 @@ pub view Revealing(attempt: Attempt, onward: Str, on.verdict, on.leave) {
 
   // The Enter that gave the guess may still be held down, and mustn't leave the screen.
   <main tabindex="-1" autofocus on.keydown.enter={if event.repeat { event.prevent_default() }}>
-    <div class="slate">
+    <div
+      class="slate"
+      on.focusin={@is_focus_on_slate = true}
+      on.focusout={@is_focus_on_slate = false}
+    >
       <RunningBench attempt={attempt} cranked={@cranked} shown={@shown} blamed={@blamed}/>
       <HandCrank step={@step} last_step={@last_step} on.turn={stop_at(value)} on.run={run()}/>
     </div>
@@ -100,12 +108,7 @@ pub view Revealing(attempt: Attempt, onward: Str, on.verdict, on.leave) {
       }
       <Ledger stages={@stages} shown={@shown} blamed={@blamed}/>
       <footer>
-        <button
-          class="primary"
-          disabled={not @is_judged}
-          autofocus={@is_judged}
-          on.click={on.leave()}
-        >
+        <button id="onward" class="primary" disabled={not @is_judged} on.click={on.leave()}>
           {onward}
         </button>
       </footer>

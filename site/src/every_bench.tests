@@ -14,6 +14,7 @@ test "every machine of every bench keeps the rules" {
   (bench, lesson) = (each(1..=last_bench), each(Lesson.all))
   puzzle = generator.generate(bench, lesson)
   generator.check_follows_a_plan(puzzle, lesson)
+  expect puzzle.machine.stages != generator.showpiece.machine.stages
   entry.check_full_marks_can_be_won(puzzle)
   readings.check_findings(Round { lesson, puzzle })
 

@@ -22,6 +22,9 @@ const steepest_last_step = 33
 const layouts_compared = 10
 const layout_attempts = 60
 
+// The machine that runs on the first screen, where anyone can see its answer.
+pub const showpiece = generate(36, :masterpiece)
+
 // The same seed and lesson always give the same puzzle.
 pub fn generate(seed: Int, lesson: Lesson) -> Puzzle {
   var rng = random.stream(seed, Int(lesson))

@@ -9,11 +9,10 @@ import ./saved
 import ./scene { Scene }
 import ./shift { best_total }
 
-const showpiece_seed = 36
 const swing_ms = 7000.0
 
 pub view Welcome() {
-  live showpiece = Scene.of(generator.generate(showpiece_seed, :masterpiece))
+  live showpiece = Scene.of(generator.showpiece)
   var turns = 1.0
 
   // The crank makes its one turn, and is wound back again.

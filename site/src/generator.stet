@@ -22,8 +22,9 @@ const steepest_last_step = 33
 const layouts_compared = 10
 const layout_attempts = 60
 
-// The machine that runs on the first screen, where anyone can see its answer.
-pub const showpiece = generate(36, :masterpiece)
+// The machine that runs on the first screen, where anyone can see its answer. So its seed is one
+// that no bench has.
+pub const showpiece = generate(0, :masterpiece)
 
 // The same seed and lesson always give the same puzzle.
 pub fn generate(seed: Int, lesson: Lesson) -> Puzzle {

@@ -1,4 +1,4 @@
-import test_tabs { BrowserTab, css, open_tab, wait }
+import test_tabs { BrowserTab, css, open_tab, role, wait }
 import ./helpers { guess_travel, pass_rounds, play_shift, start_shift, text_of }
 
 with test_tabs
@@ -181,5 +181,14 @@ test "in any window, the machine can be turned by hand beside its verdict" {
   guess_travel(tab, 50)
   for (width, height) in window_sizes {
     check_in_view(tab, width, height, [".bench", ".verdict", ".figures", "button, input"])
+  }
+}
+
+test "a button that has only an icon shows its name to someone who tabs to it" {
+  tab = start_shift(button: "Practice without the clock")
+  for name in ["Turn the sound on", "Back to the start"] {
+    tab.press("shift+tab")
+    wait(1s)
+    expect tab.is_focused(name) and tab.texts(role(:tooltip)) == [name]
   }
 }

@@ -1,4 +1,5 @@
 import widgets/dialog
+import widgets/tooltips
 import ./asking { Asking }
 import ./game
 import ./masthead { Masthead }
@@ -23,5 +24,6 @@ view Page() {
       />
     }
     <dialog.ConfirmDialog/>
+    <tooltips.Tooltips/>
   </div>
 }

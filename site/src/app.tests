@@ -189,6 +189,6 @@ test "a button that has only an icon shows its name to someone who tabs to it" {
   for name in ["Turn the sound on", "Back to the start"] {
     tab.press("shift+tab")
     wait(1s)
-    expect tab.is_focused(name) and tab.texts(role(:tooltip)) == [name]
+    expect tab.is_focused(role(:button, name)) and tab.texts(role(:tooltip)) == [name]
   }
 }

@@ -38,7 +38,7 @@ pub view Masthead() {
       <button
         class="ghost icon"
         aria-label="Back to the start"
-        title="Back to the start"
+        data-tip="Back to the start"
         on.click={await leave()}
       >
         <Icon name={icons.house}/>
@@ -47,7 +47,7 @@ pub view Masthead() {
     <button
       class="ghost icon"
       aria-label={@sound_label}
-      title={@sound_label}
+      data-tip={@sound_label}
       on.click={saved.set_muted(not saved.is_muted)}
     >
       <Icon name={if saved.is_muted { icons.volume_x } else { icons.volume_2 }}/>

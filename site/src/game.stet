@@ -12,6 +12,7 @@ pub var shift = Shift(1, true)
 
 // The guess that's being made in the round that's being asked.
 pub var notches = 0
+
 pub live guess = if @screen is :asking(round) {
   entry.guess_of(round.puzzle.question, @notches)
 } else {

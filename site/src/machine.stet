@@ -19,6 +19,8 @@ pub type Machine { pub readonly stages: List<Stage>, pub readonly pairs: List<Pa
   claim every i in 1..@pairs.size {
     (@pairs[i].driver.level == @pairs[i - 1].driven.level) == train.follows_idler(@stages, i)
   }
+  claim every i in 1..@pairs.size { not hides(@pairs[i].driver, @pairs[i - 1].driven) }
+  claim every i in 1..@pairs.size { not hides(@pairs[i - 1].driven, @pairs[i].driver) }
   claim every pair in @pairs { is_fitted(pair) }
   claim every a in wheels_of(@pairs) {
     every b in wheels_of(@pairs) { not jams(a, b) and not overlaps(a, b) }
@@ -47,6 +49,9 @@ spec fn passes_as_many_teeth(pair: Pair) -> Bool {
   teeth = a.speed.top * a.teeth * b.speed.bottom
   b.speed.top * b.teeth * a.speed.bottom == if pair.link == :open_belt { teeth } else { -teeth }
 }
+
+// Whether one wheel of a shared axle would be out of sight under a larger one.
+spec fn hides(a: Wheel, b: Wheel) -> Bool { a.level > b.level and a.teeth > b.teeth }
 
 // Puts the train's wheels on axles at the given points, or fails with a Fault.
 pub fn Machine.assemble(stages: [Stage], axles: [Point]) -> Machine {
@@ -91,6 +96,9 @@ fn set_out(stages: [Stage], axles: [Point]) -> List<Pair> {
   claim every i in 1..result.size {
     (result[i].driver.level == result[i - 1].driven.level) == train.follows_idler(stages, i)
   }
+
+  claim every i in 1..result.size { not hides(result[i].driver, result[i - 1].driven) }
+  claim every i in 1..result.size { not hides(result[i - 1].driven, result[i].driver) }
 
   speeds = train.speeds(stages)
   var pairs = List<Pair>(), level = 0

@@ -61,6 +61,11 @@ pub fn grade(entered: Ratio?, answer: Ratio) -> Grade {
       and (result == :spot_on) == (points(given, answer) == full_marks)
   }
 
+  // Nobody is told that they went too far when they fell short, or the other way about.
+  claim if entered is some(given) and result is :short | :long {
+    (result == :short) == (given.top.abs() * answer.bottom < answer.top.abs() * given.bottom)
+  }
+
   guess = entered else return :unanswered
   if not goes_same_way(guess, answer) { return :wrong_way }
   if points(guess, answer) == full_marks { return :spot_on }

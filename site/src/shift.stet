@@ -25,6 +25,9 @@ pub fn Attempt.answer(self) -> Ratio { @round.puzzle.answer() }
 pub fn Attempt.grade(self) -> Grade { scoring.grade(@guess, @answer()) }
 
 pub fn Attempt.points(self) -> Int {
+  spec answer = @round.puzzle.answer()
+  claim if @guess is some(given) { result == scoring.points(given, answer) } else { result == 0 }
+
   guess = @guess else return 0
   scoring.points(guess, @answer())
 }
@@ -36,6 +39,11 @@ pub fn Attempt.suspects(self) -> List<Suspect> {
       and @guess is some(given)
       and scoring.is_close(given, it.outcome)
       and not scoring.is_close(given, puzzle.answer())
+  }
+
+  // None is left out or put in another order on its way to the page.
+  claim if @guess is some(given) {
+    result == blame.suspects(puzzle.question, puzzle.machine.stages, given)
   }
 
   guess = @guess else return []

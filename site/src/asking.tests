@@ -205,3 +205,13 @@ test "on a short phone, the later meetings aren't hidden behind the button" {
   twelve = tab.bounding_box(css(".turn-picker label", text: "12"))
   expect twelve.y + twelve.height <= tab.bounding_box("Turn the crank").y
 }
+
+test "in a meeting, the arrows keep their meaning after a number is clicked" {
+  tab = start_shift()
+  pass_rounds(tab, 3)
+  for (clicked, key, guess) in [(3, "up", 4), (1, "left", 1), (12, "right", 12), (2, "down", 1)] {
+    tab.click("{clicked}")
+    tab.press(key)
+    expect text_of(tab, ".turn-picker .chosen") == "{guess}"
+  }
+}

@@ -1,4 +1,4 @@
-import test_tabs { BrowserTab, css, open_tab, wait }
+import test_tabs { BrowserTab, css, open_tab, role, wait }
 import ./generator
 import ./helpers { pass_rounds, start_shift, text_of }
 import ./plane
@@ -213,5 +213,27 @@ test "in a meeting, the arrows keep their meaning after a number is clicked" {
     tab.click("{clicked}")
     tab.press(key)
     expect text_of(tab, ".turn-picker .chosen") == "{guess}"
+  }
+}
+
+test "in a meeting, each arrow moves each guess by one, wherever the focus is" {
+  set_time_limit(120s)
+  numbers = List.filled_by(12, i => role(:radio, "{i + 1}"))
+  buttons =
+    ["Turn the crank", "Back to the start", "Turn the sound on"].map(it => role(:button, it))
+  focused = each(numbers + buttons + [css("main")])
+  tab = start_shift(button: "Practice without the clock")
+  pass_rounds(tab, 3)
+  for before in 1..=12 {
+    for (key, step) in [("up", 1), ("right", 1), ("down", -1), ("left", -1)] {
+      tab.click(numbers[before - 1])
+      tab.press_in(focused, key)
+      after = if 1 <= before + step <= 12 { before + step } else { before }
+      expect text_of(tab, ".turn-picker .chosen") == "{after}"
+      expect tab.is_checked(numbers[after - 1])
+
+      // If the focus stayed on another number, Space would undo the arrow.
+      if numbers.has(focused) { expect tab.is_focused(numbers[after - 1]) }
+    }
   }
 }

@@ -126,19 +126,27 @@ view TravelSlider(readout: Text) {
   </div>
 }
 
-// Radio buttons have their own use for the arrow keys, so those stop here.
 view TurnPicker() {
+  // The game's arrows take the place of the radio buttons' own, so the focus has to be moved along.
+  fn press(event: KeyEvent) {
+    if not event.key.starts_with("Arrow") { return }
+    event.stop_propagation()
+    game.press(event)
+    if game.guess is not none { Window.focus("turns-{game.notches}") }
+  }
+
   <div
     class="turn-picker"
     role="radiogroup"
     aria-label="Turns of the crank"
-    on.keydown={if event.key != "Enter" { event.stop_propagation() }}
+    on.keydown={press(event)}
   >
     for turns in 1..=latest_meeting {
       <label class.chosen={game.notches == turns}>
         <input
           type="radio"
           name="turns"
+          id="turns-{turns}"
           checked={game.notches == turns}
           on.change={game.set_notches(turns)}
         />

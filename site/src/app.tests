@@ -192,3 +192,10 @@ test "a button that has only an icon shows its name to someone who tabs to it" {
     expect tab.is_focused(role(:button, name)) and tab.texts(role(:tooltip)) == [name]
   }
 }
+
+test "leaving in a timed round warns that the clock is still running" {
+  tab = start_shift()
+  pass_rounds(tab, 1)
+  tab.click("Back to the start")
+  expect text_of(tab, "dialog p") == "Its score will be lost. The clock is still running."
+}

@@ -199,3 +199,28 @@ test "leaving in a timed round warns that the clock is still running" {
   tab.click("Back to the start")
   expect text_of(tab, "dialog p") == "Its score will be lost. The clock is still running."
 }
+
+fn check_warns_if_time_passes(tab: BrowserTab) {
+  expect tab.is_visible("Leave this shift?")
+  warns = text_of(tab, "dialog p").contains("The clock is still running.")
+  before = text_of(tab, ".countdown")
+  wait(1100ms)
+  expect warns == (text_of(tab, ".countdown") != before)
+}
+
+test "the question says that the clock is running for just as long as it is" {
+  set_time_limit(120s)
+  tab = start_shift(button: each("Start a shift", "Practice without the clock"))
+  pass_rounds(tab, each(1, 3, 9))
+  tab.press("up")
+  tab.click("Back to the start")
+  check_warns_if_time_passes(tab)
+
+  // A timed round runs out behind the question.
+  wait(40s)
+  check_warns_if_time_passes(tab)
+  tab.click("Stay")
+  if tab.is_visible("Turn the crank") { tab.click("Turn the crank") }
+  tab.click(role(:button, "Back to the start"))
+  check_warns_if_time_passes(tab)
+}

@@ -1,4 +1,3 @@
-import widgets/dialog
 import widgets/tooltips
 import ./asking { Asking }
 import ./game
@@ -23,7 +22,6 @@ view Page() {
         on.leave={game.go_on()}
       />
     }
-    <dialog.ConfirmDialog/>
     <tooltips.Tooltips/>
   </div>
 }

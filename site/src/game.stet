@@ -10,6 +10,8 @@ pub type Screen = welcome | asking(Round) | revealing(Attempt) | summary
 pub var screen = Screen.welcome
 pub var shift = Shift(1, true)
 
+pub live is_clock_running = @shift.is_timed and @screen is :asking(_)
+
 // The guess that's being made in the round that's being asked.
 pub var notches = 0
 

@@ -1,26 +1,21 @@
 // The bar across the top: the title, how the shift is going, and the way out.
 import icons { Icon }
-import widgets/dialog
 import ./game
+import ./leaving { LeaveQuestion }
 import ./saved
 import ./shift { round_count }
 
 pub view Masthead() {
+  var is_asking = false
   live sound_label = if saved.is_muted { "Turn the sound on" } else { "Turn the sound off" }
 
-  fn leave() {
+  fn ask_to_leave() {
     has_progress = not game.shift.attempts.is_empty() and game.screen is not :summary
-    lost = if game.shift.is_over() { "day book" } else { "score" }
-    if has_progress
-        and not await dialog.confirm(
-          "Leave this shift?",
-          detail: "Its {lost} will be lost.",
-          accept: "Leave",
-          decline: "Stay",
-        ) {
-      return
-    }
+    if has_progress { @is_asking = true } else { leave() }
+  }
 
+  fn leave() {
+    @is_asking = false
     game.leave()
   }
 
@@ -39,7 +34,7 @@ pub view Masthead() {
         class="ghost icon"
         aria-label="Back to the start"
         data-tip="Back to the start"
-        on.click={await leave()}
+        on.click={ask_to_leave()}
       >
         <Icon name={icons.house}/>
       </button>
@@ -53,6 +48,9 @@ pub view Masthead() {
       <Icon name={if saved.is_muted { icons.volume_x } else { icons.volume_2 }}/>
     </button>
   </header>
+  if @is_asking {
+    <LeaveQuestion is_over={game.shift.is_over()} on.stay={@is_asking = false} on.leave={leave()}/>
+  }
 }
 
 // A round isn't counted here until its machine has run, so that the verdict isn't given away.

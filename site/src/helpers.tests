@@ -12,8 +12,8 @@
 //   10  crossed 15:20, mesh 36:45, idler 45:30, belt 20:12, mesh 20:40  3/4
 import test_tabs { BrowserTab, css, open_tab }
 
-pub fn start_shift(button: Str = "Start a shift") -> BrowserTab {
-  tab = open_tab("/?bench=42")
+pub fn start_shift(button: Str = "Start a shift", address: Str = "/?bench=42") -> BrowserTab {
+  tab = open_tab(address)
   tab.set_frame_rate(10)
 
   // The simulated browser has no sound, so a test that made one would have to run in Chromium.

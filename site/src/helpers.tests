@@ -34,6 +34,17 @@ pub fn pass_rounds(tab: BrowserTab, count: Int) {
   }
 }
 
+// Passes the rounds that are left, on any bench, and opens the day book.
+pub fn pass_to_day_book(tab: BrowserTab, rounds_left: Int = 10) {
+  pass_rounds(tab, rounds_left - 1)
+  guess_travel(tab, 25)
+  tab.click("See the day book")
+}
+
+pub fn total_shown(tab: BrowserTab) -> Int {
+  text_of(tab, ".total strong").to_int() else panic("the day book isn't showing")
+}
+
 // Gives a guess, in hundredths of a turn, and skips to the verdict.
 pub fn guess_travel(tab: BrowserTab, hundredths: Int) {
   tab.type("Your guess", "{hundredths}")

@@ -1,5 +1,8 @@
 import test_tabs { BrowserTab, css, open_tab, role, wait }
-import ./helpers { guess_travel, pass_rounds, play_shift, start_shift, text_of }
+import ./helpers {
+  guess_meeting, guess_travel, pass_rounds, pass_to_day_book, play_shift, start_shift, text_of,
+  total_shown,
+}
 
 with test_tabs
 
@@ -51,16 +54,19 @@ test "the clock stops when its round is left" {
 }
 
 test "the best shift is remembered, and a worse one doesn't replace it" {
-  tab = start_shift()
-  play_shift(tab)
-  expect text_of(tab, ".best") == "Your best against the clock is 622."
+  tab = start_shift(address: "/")
+  pass_to_day_book(tab)
+  (best, bench) = (total_shown(tab), text_of(tab, ".result .eyebrow"))
+  expect text_of(tab, ".best") == "Your best against the clock is {best}."
   tab.click("Start another shift")
-  pass_rounds(tab, 9)
-  guess_travel(tab, 300)
-  tab.click("See the day book")
-  expect text_of(tab, ".result .eyebrow") != "Bench No. 42"
+  for i in 0..10 {
+    if i is 3 | 6 | 8 { guess_meeting(tab, 12) } else { guess_travel(tab, 1) }
+    tab.click(if i < 9 { "Next round" } else { "See the day book" })
+  }
+
+  expect total_shown(tab) < best and text_of(tab, ".result .eyebrow") != bench
   tab.visit("/")
-  expect text_of(tab, ".note") == "Your best is 622 of 1000."
+  expect text_of(tab, ".note") == "Your best is {best} of 1000."
 }
 
 test "practice sets no record" {

@@ -9,7 +9,7 @@ import ./train { Stage }
 
 // They're dealt as a player gets them, so that the way from a number to its seed is covered too.
 fn rounds_of(bench: BenchNumber) -> List<Round> {
-  var played = Shift(bench, true)
+  var played = Shift(bench, true, :from_link)
   while played.next_round() is some(round) { played.record(Attempt { round, guess: none }) }
   played.attempts.map(attempt => attempt.round)
 }

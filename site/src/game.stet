@@ -8,7 +8,7 @@ import ./shift { Attempt, BenchNumber, Round, Shift, last_bench }
 pub type Screen = welcome | asking(Round) | revealing(Attempt) | summary
 
 pub var screen = Screen.welcome
-pub var shift = Shift(1, true)
+pub var shift = Shift(1, true, :at_random)
 
 pub live is_clock_running = @shift.is_timed and @screen is :asking(_)
 
@@ -33,7 +33,11 @@ fn bench_named(text: Str) -> BenchNumber? { BenchNumber.of(try text.to_int()) }
 pub fn page_address() -> Text { "{window.location.origin}{window.location.pathname}" }
 
 pub fn start(is_timed: Bool = true) {
-  @shift = Shift(@invitation else (1 + Random.below(last_bench)), is_timed)
+  @shift = match @invitation {
+    some(bench) => Shift(bench, is_timed, :from_link)
+    none => Shift(1 + Random.below(last_bench), is_timed, :at_random)
+  }
+
   @judged_count = 0
   go_on()
 }
@@ -70,7 +74,7 @@ pub fn answer() {
 
 fn finish() {
   @invitation = none
-  if @shift.is_timed { saved.note_total(@shift.total()) }
+  if @shift.is_timed { saved.note_total(@shift) }
 }
 
 pub fn show_verdict() { @judged_count = @shift.attempts.size }

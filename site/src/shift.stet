@@ -50,17 +50,35 @@ pub fn Attempt.suspects(self) -> List<Suspect> {
   blame.suspects(@round.puzzle.question, @round.puzzle.machine.stages, guess)
 }
 
+// How a shift came by its bench. Whoever has a link may have seen its machines already.
+pub type Deal = at_random | from_link
+
 pub type Shift {
   pub readonly bench: BenchNumber,
   pub readonly is_timed: Bool,
+  pub readonly deal: Deal,
   pub readonly attempts: List<Attempt> = [],
 }
   claim @attempts.size <= round_count
 
-pub fn Shift.new(bench: BenchNumber, is_timed: Bool) -> Shift { Shift { bench, is_timed } }
+pub fn Shift.new(bench: BenchNumber, is_timed: Bool, deal: Deal) -> Shift {
+  Shift { bench, is_timed, deal }
+}
 
 pub fn Shift.is_over(self) -> Bool { @attempts.size == round_count }
 pub fn Shift.total(self) -> Int { @attempts.sum(attempt => attempt.points()) }
+
+// The best total so far, once this shift is taken into account.
+pub fn Shift.best_after(self, best: Int?) -> Int? {
+  spec counts = @is_timed and @deal == :at_random and @attempts.size == 10
+  claim if not counts { result == best }
+  claim if counts { result is some(total) and total >= @total() }
+  claim if best is some(before) { result is some(after) and after >= before }
+  claim result == best or result == @total()
+
+  if not @is_over() or not @is_timed or @deal == :from_link { return best }
+  max(best else @total(), @total())
+}
 
 pub fn Shift.next_round(self) -> Round? {
   lesson = try Lesson.all.get(@attempts.size)

@@ -1,7 +1,7 @@
 fn next_round(shift: Shift) -> Round { shift.next_round() else panic("the shift is over") }
 
 test "ten perfect answers make a thousand points, and end the shift" {
-  var shift = Shift(42, true)
+  var shift = Shift(42, true, :at_random)
   for number in 1..=10 {
     round = next_round(shift)
     expect round.number() == number and not shift.is_over()
@@ -12,7 +12,7 @@ test "ten perfect answers make a thousand points, and end the shift" {
 }
 
 test "a round can't be answered twice" {
-  var shift = Shift(42, true)
+  var shift = Shift(42, true, :at_random)
   round = next_round(shift)
   shift.record(Attempt { round, guess: none })
   shift.record(Attempt { round, guess: round.puzzle.answer() })

@@ -43,6 +43,9 @@ pub view Summary(shift: Shift) {
       </p>
       <Medal total={shift.total()}/>
       <h2>{scoring.rank(shift.total())}</h2>
+      if shift.is_timed and shift.deal == :from_link {
+        <p class="no-record">"A shift from a link sets no record."</p>
+      }
       if saved.best_total is some(best) {
         <p class="best">"Your best against the clock is {best}."</p>
       }

@@ -1,7 +1,7 @@
 // What a friend's link does to the next shift, and to the best score.
 import json
 import test_tabs { open_blank_tab }
-import ./helpers { pass_to_day_book, play_shift, start_shift, text_of, total_shown }
+import ./helpers { guess_travel, pass_to_day_book, play_shift, start_shift, text_of, total_shown }
 
 with test_tabs
 
@@ -31,4 +31,17 @@ test "only a timed shift on a bench dealt at random raises the best score" {
   after: Int? = if is_timed and not is_linked and before != 999 { total } else { before }
   tab.visit("/")
   expect text_of(tab, ".note") == (after.map(best => "Your best is {best} of 1000.") else "")
+}
+
+test "practice doesn't use up a friend's link" {
+  tab = start_shift(button: "Practice without the clock")
+  play_shift(tab)
+  tab.click("Start a shift against the clock")
+  guess_travel(tab, -67)
+  expect text_of(tab, ".ledger small") == "20 drives 30, reverses"
+  tab.click("Next round")
+  pass_to_day_book(tab, rounds_left: 9)
+  expect text_of(tab, ".result .eyebrow") == "Bench No. 42" and tab.address() == "/"
+  tab.reload()
+  expect text_of(tab, ".invitation") == ""
 }

@@ -1,7 +1,9 @@
 // What a friend's link does to the next shift, and to the best score.
 import json
-import test_tabs { open_blank_tab }
-import ./helpers { guess_travel, pass_to_day_book, play_shift, start_shift, text_of, total_shown }
+import test_tabs { BrowserTab, open_blank_tab }
+import ./helpers {
+  guess_travel, pass_rounds, pass_to_day_book, play_shift, start_shift, text_of, total_shown,
+}
 
 with test_tabs
 
@@ -44,4 +46,32 @@ test "practice doesn't use up a friend's link" {
   expect text_of(tab, ".result .eyebrow") == "Bench No. 42" and tab.address() == "/"
   tab.reload()
   expect text_of(tab, ".invitation") == ""
+}
+
+// The address, the first screen and the next shift all have to agree.
+fn check_link_is_offered(tab: BrowserTab, is_offered: Bool) {
+  expect tab.address() == if is_offered { "/?bench=42" } else { "/" }
+  expect tab.is_visible("You've been challenged to bench No. 42.") == is_offered
+  tab.click("Practice without the clock")
+  pass_to_day_book(tab)
+  expect (text_of(tab, ".result .eyebrow") == "Bench No. 42 · Practice") == is_offered
+}
+
+test "a link is used up by the last guess of a timed shift, and by nothing less" {
+  set_time_limit(120s)
+  (is_timed, guesses) = (each(true, false), each(1, 9, 10))
+  tab = start_shift(button: if is_timed { "Start a shift" } else { "Practice without the clock" })
+  pass_rounds(tab, guesses - 1)
+  tab.press("up")
+  tab.press("enter")
+  tab.click("Back to the start")
+  tab.click("Leave")
+  check_link_is_offered(tab, not (is_timed and guesses == 10))
+}
+
+test "opening a link again offers it again" {
+  tab = start_shift()
+  play_shift(tab)
+  tab.visit("/?bench=42")
+  check_link_is_offered(tab, true)
 }

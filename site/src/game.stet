@@ -24,8 +24,8 @@ pub live guess = if @screen is :asking(round) {
 // How many of the shift's attempts have had their verdict shown.
 pub var judged_count = 0
 
-// The bench that a friend's link names. It's good for one whole shift.
-pub var invitation = bench_named(router.query("bench") else "")
+// The bench that a friend's link names. It's good until a timed shift on that bench is finished.
+pub live invitation = bench_named(router.query("bench") else "")
 
 fn bench_named(text: Str) -> BenchNumber? { BenchNumber.of(try text.to_int()) }
 
@@ -73,8 +73,9 @@ pub fn answer() {
 }
 
 fn finish() {
-  @invitation = none
-  if @shift.is_timed { saved.note_total(@shift) }
+  if not @shift.is_timed { return }
+  saved.note_total(@shift)
+  if @invitation == @shift.bench { router.replace("/") }
 }
 
 pub fn show_verdict() { @judged_count = @shift.attempts.size }

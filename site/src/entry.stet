@@ -7,8 +7,24 @@ pub const notches_per_turn = 100
 pub const dial_end = most_travel * notches_per_turn
 
 pub fn guess_of(question: Question, notches: Int) -> Ratio? {
+  claim notches_of(question, result) == notches
+
   if notches == 0 { return none }
   Ratio(notches, if question == :travel { notches_per_turn } else { 1 })
+}
+
+pub fn notches_of(question: Question, guess: Ratio?) -> Int {
+  given = guess else return 0
+  given.top * (if question == :travel { notches_per_turn } else { 1 }) / given.bottom
+}
+
+// Whether the controls can be set to this many notches.
+pub fn can_reach(question: Question, notches: Int) -> Bool {
+  if question == :travel {
+    -dial_end <= notches <= dial_end
+  } else {
+    0 <= notches <= latest_meeting
+  }
 }
 
 // Moves the dial the shorter way round to an angle, so that going on round adds whole turns.

@@ -16,6 +16,10 @@ pub const best_total = round_count * full_marks
 
 pub data Round { lesson: Lesson, puzzle: Puzzle }
 
+pub fn Round.of(bench: BenchNumber, lesson: Lesson) -> Round {
+  Round { lesson, puzzle: generator.generate(bench, lesson) }
+}
+
 pub fn Round.number(self) -> Int { Int(@lesson) + 1 }
 
 // The guess is none if the time ran out before one was made.
@@ -81,8 +85,7 @@ pub fn Shift.best_after(self, best: Int?) -> Int? {
 }
 
 pub fn Shift.next_round(self) -> Round? {
-  lesson = try Lesson.all.get(@attempts.size)
-  Round { lesson, puzzle: generator.generate(@bench, lesson) }
+  Round.of(@bench, try Lesson.all.get(@attempts.size))
 }
 
 // Only the next round's attempt is taken, so a guess can't be changed once the answer is known.

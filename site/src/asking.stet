@@ -46,7 +46,11 @@ pub view Asking(round: Round, is_timed: Bool) {
           <h2>{round.lesson.title}</h2>
         </hgroup>
         if is_timed {
-          <Countdown seconds={round.puzzle.seconds()} on.expire={game.answer()}/>
+          <Countdown
+            seconds={round.puzzle.seconds()}
+            ms_left={game.ms_left}
+            on.tick={game.tick(value)}
+          />
         }
       </header>
       <p class="prompt">{wording.prompt(@question)}</p>

@@ -1,26 +1,23 @@
 // The clock that a guess has to beat.
+import ./clock { tick_ms }
 import ./sound
 
-const tick = 100ms
 const hurry_seconds = 5
 
-pub view Countdown(seconds: Int, on.expire) {
-  var left = 1s * seconds
-  live whole_seconds = @left.ms().ceil_div(1000)
+// `on.tick` is told how many milliseconds have passed.
+pub view Countdown(seconds: Int, ms_left: Int, on.tick: Int) {
+  live whole_seconds = ms_left.ceil_div(1000)
 
   task run_down {
     var last_tick = Clock.monotonic()
-    while @left > 0s {
-      await sleep(tick)
-      now = Clock.monotonic()
+    loop {
+      await sleep(1ms * tick_ms)
+      gap_ms = (Clock.monotonic() - last_tick).ms()
+      last_tick += 1ms * gap_ms
 
-      // The clock only runs while the machine can be seen. A long gap means that the tab was
-      // asleep.
-      if Window.is_visible() { @left = max(@left - min(now - last_tick, tick * 5), 0s) }
-      last_tick = now
+      // The clock only runs while the machine can be seen.
+      if Window.is_visible() { on.tick(gap_ms) }
     }
-
-    await on.expire()
   }
 
   task tick_aloud {
@@ -45,7 +42,7 @@ pub view Countdown(seconds: Int, on.expire) {
         pathLength="1"
         transform="rotate(-90)"
         stroke-dasharray="1 1"
-        stroke-dashoffset={F64(@left.ms()) / F64(1000 * seconds) - 1.0}
+        stroke-dashoffset={F64(ms_left) / F64(1000 * seconds) - 1.0}
       />
     </svg>
     <span>"{@whole_seconds}"</span>

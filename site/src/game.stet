@@ -1,6 +1,8 @@
 // The shift that's being played, and the screen that's showing.
 import browser
 import router
+import ./bookmark { Bookmark, Place }
+import ./clock
 import ./entry
 import ./saved
 import ./shift { Attempt, BenchNumber, Round, Shift, last_bench }
@@ -20,6 +22,9 @@ pub live guess = if @screen is :asking(round) {
 } else {
   none
 }
+
+// What that round's clock has left.
+pub var ms_left = 0
 
 // How many of the shift's attempts have had their verdict shown.
 pub var judged_count = 0
@@ -42,12 +47,66 @@ pub fn start(is_timed: Bool = true) {
   go_on()
 }
 
-pub fn go_on() {
-  @notches = 0
-  @screen = if @shift.next_round() is some(round) { :asking(round) } else { :summary }
+// Takes up the kept shift where it was left.
+pub fn resume() {
+  kept = saved.kept_shift else return
+  @shift = kept.shift()
+  @judged_count = @shift.attempts.size
+  match kept.place {
+    :asking(kept_notches, kept_ms) => {
+      open_next()
+      @notches = kept_notches
+      @ms_left = min(@ms_left, kept_ms)
+      if @is_clock_running and @ms_left == 0 { return answer() }
+    }
+    :revealing => {
+      @judged_count -= 1
+      look_back(@judged_count)
+    }
+    :summary => @screen = :summary
+  }
+
+  keep()
 }
 
-pub fn set_notches(chosen: Int) { @notches = chosen }
+// Whatever moves the shift on has to call this, so that the move is saved before it's drawn.
+fn keep() {
+  place: Place? = match @screen {
+    :welcome => none
+    :asking(_) => :asking(@notches, clock.to_keep(@ms_left))
+    :revealing(_) => :revealing
+    :summary => :summary
+  }
+
+  saved.keep_shift(place.map(it => Bookmark.of(@shift, it)))
+}
+
+pub fn go_on() {
+  open_next()
+  keep()
+}
+
+fn open_next() {
+  @notches = 0
+  if @shift.next_round() is some(round) {
+    @ms_left = 1000 * round.puzzle.seconds()
+    @screen = :asking(round)
+  } else {
+    @screen = :summary
+  }
+}
+
+pub fn tick(gap_ms: Int) {
+  if not @is_clock_running { return }
+  @ms_left = clock.after_tick(@ms_left, gap_ms)
+  if @ms_left == 0 { answer() } else { keep() }
+}
+
+pub fn set_notches(chosen: Int) {
+  if @screen is not :asking(_) { return }
+  @notches = chosen
+  keep()
+}
 
 // The arrows move the guess, and Enter gives it.
 pub fn press(event: KeyEvent) {
@@ -57,7 +116,7 @@ pub fn press(event: KeyEvent) {
     if @guess is none { return }
     answer()
   } else {
-    @notches = entry.nudge(round.puzzle.question, @notches, event.key) else return
+    set_notches(entry.nudge(round.puzzle.question, @notches, event.key) else return)
   }
 
   event.prevent_default()
@@ -69,6 +128,7 @@ pub fn answer() {
   attempt = Attempt { round, guess: @guess }
   @shift.record(attempt)
   @screen = :revealing(attempt)
+  keep()
   if @shift.is_over() { finish() }
 }
 
@@ -80,6 +140,10 @@ fn finish() {
 
 pub fn show_verdict() { @judged_count = @shift.attempts.size }
 
+// This isn't kept, so a reload goes back to the day book.
 pub fn look_back(index: Int) { @screen = :revealing(@shift.attempts[index]) }
 
-pub fn leave() { @screen = :welcome }
+pub fn leave() {
+  @screen = :welcome
+  keep()
+}

@@ -1,6 +1,10 @@
 // The browser keeps a shift when its page goes away.
-import test_tabs { BrowserTab, css, open_tab, wait }
-import ./helpers { guess_travel, pass_rounds, start_shift, text_of }
+import json
+import test_tabs { BrowserTab, css, open_blank_tab, open_tab, wait }
+import ./bookmark { Bookmark }
+import ./helpers {
+  guess_travel, pass_rounds, pass_to_day_book, play_shift, start_shift, text_of, total_shown,
+}
 
 with test_tabs
 
@@ -47,6 +51,7 @@ fn standing(tab: BrowserTab) -> Text {
 type Absence = reloading | going_back | closing
 type Move = nudge | look(tenths: Tenths) | press_on | come_back(Absence)
 type Tenths = Int where 0 <= it <= 70
+type Answered = Int where 0 <= it <= 9
 type Moves = List<Move> where it.size <= 12
 
 fn come_back(tab: BrowserTab, absence: Absence) -> BrowserTab {
@@ -70,8 +75,8 @@ fn check_comes_back(tab: BrowserTab, absence: Absence) -> BrowserTab {
   if ms_on_clock(tab) is some(left) and left <= 1000 { wait(1100ms) }
   (before, had) = (standing(tab), ms_on_clock(tab))
   again = come_back(tab, absence)
-  again.set_frame_rate(4)
-  wait(3s)
+  again.set_frame_rate(1)
+  wait(1500ms)
   expect text_of(again, ".eyebrow") == "" and text_of(again, ".primary") == go_on
   again.click(go_on)
   expect standing(again) == before
@@ -84,15 +89,26 @@ fn check_comes_back(tab: BrowserTab, absence: Absence) -> BrowserTab {
   again
 }
 
+// This is much quicker than playing the earlier rounds.
+fn start_part_way(is_timed: Bool, answered: Answered) -> BrowserTab {
+  guesses = List.filled(answered, 3)
+  kept = Bookmark { bench: 42, is_timed, deal: :from_link, guesses, place: :asking(0, 12_000) }
+  tab = open_blank_tab()
+  tab.store(:local, "chalk-marks", `{"is_muted": true}`)
+  tab.store(:local, "chalk-marks-shift", json.encode(kept))
+  tab.visit("/")
+  tab.set_frame_rate(1)
+  tab.click(go_on)
+  tab
+}
+
 test "however a shift is played and interrupted, it comes back as it was" (
   is_timed: Bool,
-  is_late: Bool,
+  answered: Answered,
   moves: Moves,
 ) {
   set_time_limit(120s)
-  var tab =
-    start_shift(button: if is_timed { "Start a shift" } else { "Practice without the clock" })
-  if is_late { pass_rounds(tab, 8) }
+  var tab = start_part_way(is_timed, answered)
   for move in moves + [Move.come_back(:reloading)] {
     match move {
       :nudge => tab.press("down")
@@ -121,4 +137,64 @@ test "short looks between reloads add up to no more than the round's time" {
 
   tab.click("Skip")
   expect text_of(tab, ".verdict") == "Out of time"
+}
+
+test "a round whose guess was in comes back to its run, with no second guess" {
+  tab = start_shift()
+  tab.type("Your guess", "-50")
+  tab.click("Turn the crank")
+  wait(1s)
+  tab.reload()
+  tab.press("enter")
+  expect tab.is_visible("The machine runs…") and text_of(tab, ".score") == "0 points"
+  tab.press("down")
+  wait(5s)
+  expect text_of(tab, ".verdict") == "Too few turns" and text_of(tab, ".score") == "60 points"
+  expect text_of(tab, ".guessed") == "0.5 turns counterclockwise"
+  tab.click("Next round")
+  expect text_of(tab, ".eyebrow") == "Round 2 of 10" and text_of(tab, ".countdown") == "16"
+}
+
+test "the tenth round comes back to its run until the day book has been opened" {
+  tab = start_shift()
+  pass_rounds(tab, 9)
+  guess_travel(tab, 75)
+  _ = check_comes_back(tab, :reloading)
+  tab.click("See the day book")
+  _ = check_comes_back(tab, :reloading)
+}
+
+test "a finished shift comes back to its day book, even from a look back at a round" {
+  tab = start_shift()
+  play_shift(tab)
+  if each(false, true) { tab.click("2. The idler") }
+  tab.reload()
+  expect text_of(tab, ".note") == ""
+  tab.click(go_on)
+  expect text_of(tab, ".eyebrow") == "Bench No. 42" and text_of(tab, ".total") == "622 of 1000"
+  expect text_of(tab, ".score") == "622 points"
+  expect tab.is_visible("A shift from a link sets no record.") and text_of(tab, ".best") == ""
+}
+
+test "a shift dealt at random still counts after a reload" {
+  tab = start_shift()
+  play_shift(tab)
+  tab.click("Start another shift")
+  pass_rounds(tab, 4)
+  tab.reload()
+  tab.click(go_on)
+  pass_to_day_book(tab, rounds_left: 6)
+  expect text_of(tab, ".best") == "Your best against the clock is {total_shown(tab)}."
+}
+
+test "the house button throws the kept shift away" {
+  tab = start_shift()
+  rounds = each(0, 1, 10)
+  if rounds == 10 { play_shift(tab) } else { pass_rounds(tab, rounds) }
+  tab.click("Back to the start")
+  if rounds == 1 { tab.click("Leave") }
+  expect text_of(tab, ".primary") == "Start a shift"
+  wait(1s)
+  tab.reload()
+  expect text_of(tab, ".primary") == "Start a shift" and tab.is_focused("Start a shift")
 }

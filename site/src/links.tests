@@ -75,3 +75,25 @@ test "opening a link again offers it again" {
   tab.visit("/?bench=42")
   check_link_is_offered(tab, true)
 }
+
+test "a link is offered beside a kept shift, and has no say in whether that counts" {
+  set_time_limit(120s)
+  (began_at, reopened_at) =
+    each(("/", "/?bench=7"), ("/?bench=42", "/?bench=7"), ("/?bench=42", "/"))
+  tab = start_shift(address: began_at)
+  pass_rounds(tab, 1)
+  tab.visit(reopened_at)
+  expect tab.is_visible("You've been challenged to bench No. 7.") == (reopened_at != "/")
+  tab.click("Go on with your shift")
+  pass_to_day_book(tab, rounds_left: 9)
+  expect (text_of(tab, ".best") != "") == (began_at == "/") and tab.address() == reopened_at
+}
+
+test "going back to a finished shift's day book doesn't use up its link again" {
+  tab = start_shift()
+  play_shift(tab)
+  tab.visit("/?bench=42")
+  tab.click("Go on with your shift")
+  tab.click("Back to the start")
+  check_link_is_offered(tab, true)
+}

@@ -1,6 +1,7 @@
 // What the browser remembers between visits.
 import json { Json }
 import storage
+import ./bookmark { Bookmark }
 import ./shift { Shift }
 
 data Kept { best_total: Int? = none, is_muted: Bool = false }
@@ -17,3 +18,14 @@ pub fn note_total(finished: Shift) {
 }
 
 pub fn set_muted(muted: Bool) { @kept.change(it => it.is_muted = muted) }
+
+// The shift has a key of its own, so that damage to it can't touch the best score or the sound.
+const shift_key = "chalk-marks-shift"
+
+var shift_text = Storage.get(:local, shift_key)
+pub live kept_shift = bookmark.read(@shift_text else "")
+
+pub fn keep_shift(latest: Bookmark?) {
+  @shift_text = latest.map(it => json.encode(it))
+  _ = Storage.set(:local, shift_key, @shift_text)
+}

@@ -13,6 +13,7 @@ const swing_ms = 7000.0
 
 pub view Welcome() {
   live showpiece = Scene.of(generator.showpiece)
+  live is_kept = saved.kept_shift is not none
   var turns = 1.0
 
   // The crank makes its one turn, and is wound back again.
@@ -49,7 +50,10 @@ pub view Welcome() {
         } else if saved.best_total is some(best) {
           <p class="note">"Your best is {best} of {best_total}."</p>
         }
-        <button class="primary" autofocus on.click={game.start(is_timed: true)}>
+        if @is_kept {
+          <button class="primary" autofocus on.click={game.resume()}>"Go on with your shift"</button>
+        }
+        <button class.primary={not @is_kept} autofocus={not @is_kept} on.click={game.start(is_timed: true)}>
           "Start a shift"
         </button>
         <button on.click={game.start(is_timed: false)}>"Practice without the clock"</button>

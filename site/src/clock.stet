@@ -1,0 +1,21 @@
+// How a round's time runs down, in milliseconds.
+
+pub const tick_ms = 100
+
+// A longer gap between two ticks means that the tab was asleep.
+const longest_tick_ms = 5 * tick_ms
+
+pub fn after_tick(left: Int, gap: Int) -> Int {
+  claim if left >= 0 and gap >= 0 { 0 <= result <= left }
+
+  max(left - min(gap, longest_tick_ms), 0)
+}
+
+// The time that's saved with a shift. The next tick is paid for in advance, since the page may be
+// gone before it comes.
+pub fn to_keep(left: Int) -> Int {
+  claim if left >= 0 { 0 <= result and left - 1000 <= result <= left }
+  claim every gap: Size { result <= after_tick(left, gap) }
+
+  max(left - longest_tick_ms, 0)
+}

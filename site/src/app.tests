@@ -190,6 +190,15 @@ test "in any window, the machine can be turned by hand beside its verdict" {
   }
 }
 
+test "in any window, the first screen shows a kept shift beside a link" {
+  set_time_limit(120s)
+  tab = start_shift()
+  tab.reload()
+  for (width, height) in window_sizes {
+    check_in_view(tab, width, height, [".bench", ".ticket h2", ".invitation", "button"])
+  }
+}
+
 test "a button that has only an icon shows its name to someone who tabs to it" {
   tab = start_shift(button: "Practice without the clock")
   for name in ["Turn the sound on", "Back to the start"] {

@@ -25,6 +25,9 @@ pub fn Bookmark.of(played: Shift, place: Place) -> Bookmark {
   Bookmark { bench: played.bench, is_timed: played.is_timed, deal: played.deal, guesses, place }
 }
 
+// Whether the shift has a guess in, and isn't finished.
+pub fn Bookmark.is_under_way(self) -> Bool { 0 < @guesses.size < round_count }
+
 pub fn Bookmark.shift(self) -> Shift {
   require @guesses.size <= round_count
   claim result.bench == @bench and result.is_timed == @is_timed and result.deal == @deal

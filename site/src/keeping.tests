@@ -198,3 +198,31 @@ test "the house button throws the kept shift away" {
   tab.reload()
   expect text_of(tab, ".primary") == "Start a shift" and tab.is_focused("Start a shift")
 }
+
+test "starting another asks first just if the kept shift is unfinished and has a guess in" {
+  set_time_limit(120s)
+  (guesses, button) = (each(0, 1, 9, 10), each("Start a shift", "Practice without the clock"))
+  tab = start_part_way(true, max(guesses - 1, 0))
+  tab.press("up")
+  if guesses > 0 { tab.press("enter") }
+  tab.reload()
+  tab.click(button)
+  if guesses is 1 | 9 {
+    expect text_of(tab, "dialog h2, dialog p") == "Leave this shift? | Its score will be lost."
+    tab.click("Leave")
+  }
+
+  _ = check_comes_back(tab, :reloading)
+  expect text_of(tab, ".eyebrow") == "Round 1 of 10" and text_of(tab, ".readout") == "No guess yet"
+  expect (ms_on_clock(tab) is not none) == (button == "Start a shift")
+}
+
+test "staying keeps the shift that another would have replaced" {
+  tab = start_part_way(true, 4)
+  before = standing(tab)
+  tab.visit("/?bench=7")
+  tab.click("Start a shift")
+  tab.click("Stay")
+  tab.click(go_on)
+  expect standing(tab) == before
+}

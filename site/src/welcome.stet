@@ -5,6 +5,7 @@ import ./chalk { CrankArrow, DialFace, ToothTrail }
 import ./crib { Crib }
 import ./game
 import ./generator
+import ./leaving { LeaveQuestion }
 import ./saved
 import ./scene { Scene }
 import ./shift { best_total }
@@ -15,6 +16,18 @@ pub view Welcome() {
   live showpiece = Scene.of(generator.showpiece)
   live is_kept = saved.kept_shift is not none
   var turns = 1.0
+  var is_asking = false
+  var wants_clock = true
+
+  fn ask_to_start(is_timed: Bool = true) {
+    @wants_clock = is_timed
+    if saved.kept_shift is some(kept) and kept.is_under_way() { @is_asking = true } else { start() }
+  }
+
+  fn start() {
+    @is_asking = false
+    game.start(is_timed: @wants_clock)
+  }
 
   // The crank makes its one turn, and is wound back again.
   task idle {
@@ -53,11 +66,14 @@ pub view Welcome() {
         if @is_kept {
           <button class="primary" autofocus on.click={game.resume()}>"Go on with your shift"</button>
         }
-        <button class.primary={not @is_kept} autofocus={not @is_kept} on.click={game.start(is_timed: true)}>
+        <button class.primary={not @is_kept} autofocus={not @is_kept} on.click={ask_to_start(is_timed: true)}>
           "Start a shift"
         </button>
-        <button on.click={game.start(is_timed: false)}>"Practice without the clock"</button>
+        <button on.click={ask_to_start(is_timed: false)}>"Practice without the clock"</button>
       </footer>
     </section>
   </main>
+  if @is_asking {
+    <LeaveQuestion is_over={false} on.stay={@is_asking = false} on.leave={start()}/>
+  }
 }

@@ -1,10 +1,14 @@
+import storage
 import widgets/tooltips
 import ./asking { Asking }
 import ./game
 import ./masthead { Masthead }
 import ./revealing { Revealing }
+import ./saved
 import ./summary { Summary }
 import ./welcome { Welcome }
+
+live other_tabs = storage.watch(saved.shift_key, on.outside_change: game.give_way_to_other_tabs())
 
 view Page() {
   // Keys are heard out here, so that they work wherever the focus is.

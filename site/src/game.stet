@@ -49,6 +49,7 @@ pub fn start(is_timed: Bool = true) {
 
 // Takes up the kept shift where it was left.
 pub fn resume() {
+  give_way_to_other_tabs()
   kept = saved.kept_shift else return
   @shift = kept.shift()
   @judged_count = @shift.attempts.size
@@ -69,7 +70,8 @@ pub fn resume() {
   keep()
 }
 
-// Whatever moves the shift on has to call this, so that the move is saved before it's drawn.
+// Whatever moves the shift on has to call this, so that the move is saved before it's drawn. If
+// another tab has the shift by now, the move comes to nothing.
 fn keep() {
   place: Place? = match @screen {
     :welcome => none
@@ -78,7 +80,12 @@ fn keep() {
     :summary => :summary
   }
 
-  saved.keep_shift(place.map(it => Bookmark.of(@shift, it)))
+  if not saved.keep_shift(place.map(it => Bookmark.of(@shift, it))) { @screen = :welcome }
+}
+
+// The shift belongs to the tab that last changed it.
+pub fn give_way_to_other_tabs() {
+  if saved.catch_up() { @screen = :welcome }
 }
 
 pub fn go_on() {
@@ -129,7 +136,7 @@ pub fn answer() {
   @shift.record(attempt)
   @screen = :revealing(attempt)
   keep()
-  if @shift.is_over() { finish() }
+  if @screen is :revealing(_) and @shift.is_over() { finish() }
 }
 
 fn finish() {

@@ -9,6 +9,7 @@ import ./helpers {
 with test_tabs
 
 const go_on = "Go on with your shift"
+const shift_key = "chalk-marks-shift"
 
 test "a round comes back from a reload with its points, its guess and its time" {
   tab = start_shift()
@@ -48,7 +49,7 @@ fn standing(tab: BrowserTab) -> Text {
   "{frame else ""} {text_of(tab, ".score, .eyebrow, .readout, .verdict, .figures, .ledger")}"
 }
 
-type Absence = reloading | going_back | closing
+type Absence = reloading | going_back | closing | opening_another
 type Move = nudge | look(tenths: Tenths) | press_on | come_back(Absence)
 type Tenths = Int where 0 <= it <= 70
 type Answered = Int where 0 <= it <= 9
@@ -63,6 +64,10 @@ fn come_back(tab: BrowserTab, absence: Absence) -> BrowserTab {
     }
     :closing => {
       tab.close()
+      return open_tab("/")
+    }
+    :opening_another => {
+      tab.hide()
       return open_tab("/")
     }
   }
@@ -95,7 +100,7 @@ fn start_part_way(is_timed: Bool, answered: Answered) -> BrowserTab {
   kept = Bookmark { bench: 42, is_timed, deal: :from_link, guesses, place: :asking(0, 12_000) }
   tab = open_blank_tab()
   tab.store(:local, "chalk-marks", `{"is_muted": true}`)
-  tab.store(:local, "chalk-marks-shift", json.encode(kept))
+  tab.store(:local, shift_key, json.encode(kept))
   tab.visit("/")
   tab.set_frame_rate(1)
   tab.click(go_on)
@@ -225,4 +230,62 @@ test "staying keeps the shift that another would have replaced" {
   tab.click("Stay")
   tab.click(go_on)
   expect standing(tab) == before
+}
+
+test "a guess in one tab leaves no other with the round to guess again" {
+  first = start_part_way(each(true, false), 2)
+  second = open_tab("/")
+  second.click(go_on)
+  guess_travel(second, -100)
+  expect text_of(first, ".eyebrow") == "" and text_of(first, ".primary") == go_on
+  first.click(go_on)
+  expect standing(first) == standing(second) and text_of(first, ".verdict") == "The wrong way"
+}
+
+test "tabs that take a round from each other share its one clock" {
+  set_time_limit(120s)
+  tabs = [start_part_way(true, 0), open_tab("/"), open_tab("/")]
+  for tab in tabs { tab.set_frame_rate(1) }
+  var looks = 0
+  while tabs[looks % 3].count(css(".countdown")) == 1 {
+    expect looks * 750 < 12_000 and tabs.count(tab => text_of(tab, ".eyebrow") != "") == 1
+    wait(750ms)
+    looks += 1
+    tabs[looks % 3].click(go_on)
+  }
+
+  expect standing(tabs[looks % 3]).contains("Out of time")
+}
+
+type LateMove = nudging | guessing | waiting | leaving
+
+test "a tab that missed another's guess can do nothing more with the shift" {
+  tab = start_shift(address: "/")
+  pass_rounds(tab, 9)
+  tab.press("up")
+  here = bookmark.read(tab.stored(:local, shift_key) else "") else panic("nothing is kept")
+  newer = json.encode(Bookmark { ..here, guesses: here.guesses + [1], place: :revealing })
+  tab.store(:local, shift_key, newer, is_heard: false)
+  match each(LateMove.all) {
+    :nudging => tab.press("up")
+    :guessing => tab.press("enter")
+    :waiting => wait(200ms)
+    :leaving => {
+      tab.click("Back to the start")
+      tab.click("Leave")
+    }
+  }
+
+  expect text_of(tab, ".primary") == go_on and tab.stored(:local, shift_key) == newer
+  expect text_of(tab, ".note") == ""
+}
+
+test "a question about leaving goes when another tab takes the shift" {
+  first = start_part_way(true, 2)
+  first.click("Back to the start")
+  expect first.is_visible("Leave this shift?")
+  open_tab("/").click(go_on)
+  expect not first.is_visible("Leave this shift?")
+  first.click(go_on)
+  expect text_of(first, ".eyebrow") == "Round 3 of 10" and not first.is_visible("Leave this shift?")
 }

@@ -6,18 +6,7 @@ import ./saved
 import ./shift { round_count }
 
 pub view Masthead() {
-  var is_asking = false
   live sound_label = if saved.is_muted { "Turn the sound on" } else { "Turn the sound off" }
-
-  fn ask_to_leave() {
-    has_progress = not game.shift.attempts.is_empty() and game.screen is not :summary
-    if has_progress { @is_asking = true } else { leave() }
-  }
-
-  fn leave() {
-    @is_asking = false
-    game.leave()
-  }
 
   // Enter is for the button that has the focus. An arrow takes the focus back to the round, so that
   // the Enter which follows it turns the crank.
@@ -30,14 +19,7 @@ pub view Masthead() {
     <h1>"Where the Chalk Marks Meet"</h1>
     if game.screen is not :welcome {
       <Progress/>
-      <button
-        class="ghost icon"
-        aria-label="Back to the start"
-        data-tip="Back to the start"
-        on.click={ask_to_leave()}
-      >
-        <Icon name={icons.house}/>
-      </button>
+      <HouseButton/>
     }
     <button
       class="ghost icon"
@@ -48,8 +30,31 @@ pub view Masthead() {
       <Icon name={if saved.is_muted { icons.volume_x } else { icons.volume_2 }}/>
     </button>
   </header>
+}
+
+// Its question goes when the shift does, as when another tab takes it.
+view HouseButton() {
+  var is_asking = false
+
+  fn ask_to_leave() {
+    has_progress = not game.shift.attempts.is_empty() and game.screen is not :summary
+    if has_progress { @is_asking = true } else { game.leave() }
+  }
+
+  <button
+    class="ghost icon"
+    aria-label="Back to the start"
+    data-tip="Back to the start"
+    on.click={ask_to_leave()}
+  >
+    <Icon name={icons.house}/>
+  </button>
   if @is_asking {
-    <LeaveQuestion is_over={game.shift.is_over()} on.stay={@is_asking = false} on.leave={leave()}/>
+    <LeaveQuestion
+      is_over={game.shift.is_over()}
+      on.stay={@is_asking = false}
+      on.leave={game.leave()}
+    />
   }
 }
 

@@ -20,12 +20,25 @@ pub fn note_total(finished: Shift) {
 pub fn set_muted(muted: Bool) { @kept.change(it => it.is_muted = muted) }
 
 // The shift has a key of its own, so that damage to it can't touch the best score or the sound.
-const shift_key = "chalk-marks-shift"
+pub const shift_key = "chalk-marks-shift"
 
+// What was stored when this tab last read or wrote it.
 var shift_text = Storage.get(:local, shift_key)
 pub live kept_shift = bookmark.read(@shift_text else "")
 
-pub fn keep_shift(latest: Bookmark?) {
+// Reads the shift again, and returns whether another tab has moved it on, replaced it or left it.
+pub fn catch_up() -> Bool {
+  latest = Storage.get(:local, shift_key)
+  if latest == @shift_text { return false }
+  @shift_text = latest
+  true
+}
+
+// Returns false, and saves nothing, if another tab has got there first. A tab that was frozen may
+// not have heard of that.
+pub fn keep_shift(latest: Bookmark?) -> Bool {
+  if catch_up() { return false }
   @shift_text = latest.map(it => json.encode(it))
   _ = Storage.set(:local, shift_key, @shift_text)
+  true
 }

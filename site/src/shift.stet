@@ -84,9 +84,7 @@ pub fn Shift.best_after(self, best: Int?) -> Int? {
   max(best else @total(), @total())
 }
 
-pub fn Shift.next_round(self) -> Round? {
-  Round.of(@bench, try Lesson.all.get(@attempts.size))
-}
+pub fn Shift.next_round(self) -> Round? { Round.of(@bench, try Lesson.all.get(@attempts.size)) }
 
 // Only the next round's attempt is taken, so a guess can't be changed once the answer is known.
 pub fn Shift.record(edit self, attempt: Attempt) {

@@ -20,6 +20,7 @@ pub view Welcome() {
   var wants_clock = true
 
   fn ask_to_start(is_timed: Bool = true) {
+    game.give_way_to_other_tabs()
     @wants_clock = is_timed
     if saved.kept_shift is some(kept) and kept.is_under_way() { @is_asking = true } else { start() }
   }
@@ -64,9 +65,15 @@ pub view Welcome() {
           <p class="note">"Your best is {best} of {best_total}."</p>
         }
         if @is_kept {
-          <button class="primary" autofocus on.click={game.resume()}>"Go on with your shift"</button>
+          <button class="primary" autofocus on.click={game.resume()}>
+            "Go on with your shift"
+          </button>
         }
-        <button class.primary={not @is_kept} autofocus={not @is_kept} on.click={ask_to_start(is_timed: true)}>
+        <button
+          class.primary={not @is_kept}
+          autofocus={not @is_kept}
+          on.click={ask_to_start(is_timed: true)}
+        >
           "Start a shift"
         </button>
         <button on.click={ask_to_start(is_timed: false)}>"Practice without the clock"</button>

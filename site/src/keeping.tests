@@ -1,6 +1,6 @@
 // The browser keeps a shift when its page goes away.
 import json
-import test_tabs { BrowserTab, css, open_blank_tab, open_tab, wait }
+import test_tabs { BrowserTab, css, open_blank_tab, open_tab, role, wait }
 import ./bookmark { Bookmark }
 import ./helpers {
   guess_travel, pass_rounds, pass_to_day_book, play_shift, start_shift, text_of, total_shown,
@@ -288,4 +288,39 @@ test "a question about leaving goes when another tab takes the shift" {
   expect not first.is_visible("Leave this shift?")
   first.click(go_on)
   expect text_of(first, ".eyebrow") == "Round 3 of 10" and not first.is_visible("Leave this shift?")
+}
+
+test "with full storage or a kept shift that can't be read, the game plays and the rest survives" {
+  is_full = each(true, false)
+  tab = open_blank_tab()
+  tab.store(:local, "chalk-marks", `{"best_total": 700, "is_muted": true}`)
+  if is_full { tab.set_storage_full(true) } else { tab.store(:local, shift_key, `{"bench":`) }
+  tab.visit("/?bench=42")
+  expect text_of(tab, ".primary") == "Start a shift"
+  tab.click("Start a shift")
+  play_shift(tab)
+  expect text_of(tab, ".total") == "622 of 1000" and tab.texts(role(:alert)).is_empty()
+  tab.reload()
+  expect text_of(tab, ".note") == "Your best is 700 of 1000."
+    and tab.is_visible("Turn the sound on")
+  expect tab.is_visible(go_on) == not is_full
+}
+
+test "storage that fills up part way leaves no older shift to go back to" {
+  tab = start_part_way(each(true, false), 2)
+  tab.set_storage_full(true)
+  wait(1s)
+  guess_travel(tab, -100)
+  expect text_of(tab, ".verdict") == "The wrong way"
+  tab.reload()
+  expect text_of(tab, ".primary") == "Start a shift"
+}
+
+test "a shift is kept again once there's room, or after its text is damaged" {
+  tab = start_part_way(true, 2)
+  if each(true, false) { tab.set_storage_full(true) } else { tab.store(:local, shift_key, "?") }
+  guess_travel(tab, 44)
+  tab.set_storage_full(false)
+  tab.click("Next round")
+  _ = check_comes_back(tab, :reloading)
 }

@@ -31,7 +31,9 @@ pub fn catch_up() -> Bool {
   latest = Storage.get(:local, shift_key)
   if latest == @shift_text { return false }
   @shift_text = latest
-  true
+
+  // A text that can't be read is no reason to stop playing.
+  latest is none or @kept_shift is not none
 }
 
 // Returns false, and saves nothing, if another tab has got there first. A tab that was frozen may
@@ -39,6 +41,11 @@ pub fn catch_up() -> Bool {
 pub fn keep_shift(latest: Bookmark?) -> Bool {
   if catch_up() { return false }
   @shift_text = latest.map(it => json.encode(it))
-  _ = Storage.set(:local, shift_key, @shift_text)
+  if not Storage.set(:local, shift_key, @shift_text) {
+    // The storage is full. An older bookmark mustn't stay, or a reload would go back in time.
+    _ = Storage.set(:local, shift_key, none)
+    @shift_text = Storage.get(:local, shift_key)
+  }
+
   true
 }

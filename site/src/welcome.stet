@@ -59,15 +59,15 @@ pub view Welcome() {
       </p>
       <Crib/>
       <footer>
-        if game.invitation is some(number) {
-          <p class="note invitation">"You've been challenged to bench No. {number}."</p>
-        } else if saved.best_total is some(best) {
-          <p class="note">"Your best is {best} of {best_total}."</p>
-        }
         if @is_kept {
           <button class="primary" autofocus on.click={game.resume()}>
             "Go on with your shift"
           </button>
+        }
+        if game.invitation is some(number) {
+          <p class="note invitation">"You've been challenged to bench No. {number}."</p>
+        } else if saved.best_total is some(best) {
+          <p class="note">"Your best is {best} of {best_total}."</p>
         }
         <button
           class.primary={not @is_kept}

@@ -120,7 +120,8 @@ pub fn press(event: KeyEvent) {
   :asking(round) = @screen else return
   if event.alt or event.ctrl or event.meta { return }
   if event.key == "Enter" {
-    if @guess is none { return }
+    // The Enter that went on with a shift may still be held down.
+    if @guess is none or event.repeat { return }
     answer()
   } else {
     set_notches(entry.nudge(round.puzzle.question, @notches, event.key) else return)

@@ -160,6 +160,16 @@ test "a round whose guess was in comes back to its run, with no second guess" {
   expect text_of(tab, ".eyebrow") == "Round 2 of 10" and text_of(tab, ".countdown") == "16"
 }
 
+test "an Enter that's held down on the first screen doesn't give the unfinished guess" {
+  tab = start_shift()
+  tab.press("up")
+  tab.reload()
+  tab.key_down("enter")
+  tab.key_repeat("enter")
+  tab.key_up("enter")
+  expect text_of(tab, ".readout") == "0.25 turns clockwise"
+}
+
 test "the tenth round comes back to its run until the day book has been opened" {
   tab = start_shift()
   pass_rounds(tab, 9)

@@ -88,6 +88,14 @@ pub fn give_way_to_other_tabs() {
   if saved.catch_up() { @screen = :welcome }
 }
 
+// Back may bring a page back just as it was left, without loading it. The shift waits there too.
+task step_away {
+  loop {
+    await Window.wait_for(["pagehide"])
+    if saved.kept_shift is not none { @screen = :welcome }
+  }
+}
+
 pub fn go_on() {
   open_next()
   keep()

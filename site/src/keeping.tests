@@ -100,8 +100,8 @@ fn start_part_way(is_timed: Bool, answered: Answered) -> BrowserTab {
   kept = Bookmark { bench: 42, is_timed, deal: :from_link, guesses, place: :asking(0, 12_000) }
   tab = open_blank_tab()
   tab.store(:local, "chalk-marks", `{"is_muted": true}`)
-  tab.store(:local, shift_key, json.encode(kept))
   tab.visit("/")
+  tab.store(:unsent, shift_key, json.encode(kept))
   tab.set_frame_rate(1)
   tab.click(go_on)
   tab
@@ -273,9 +273,9 @@ test "a tab that missed another's guess can do nothing more with the shift" {
   tab = start_shift(address: "/")
   pass_rounds(tab, 9)
   tab.press("up")
-  here = bookmark.read(tab.stored(:local, shift_key) else "") else panic("nothing is kept")
+  here = bookmark.read(tab.stored(:unsent, shift_key) else "") else panic("nothing is kept")
   newer = json.encode(Bookmark { ..here, guesses: here.guesses + [1], place: :revealing })
-  tab.store(:local, shift_key, newer, is_heard: false)
+  tab.store(:unsent, shift_key, newer, is_heard: false)
   match each(LateMove.all) {
     :nudging => tab.press("up")
     :guessing => tab.press("enter")
@@ -286,7 +286,7 @@ test "a tab that missed another's guess can do nothing more with the shift" {
     }
   }
 
-  expect text_of(tab, ".primary") == go_on and tab.stored(:local, shift_key) == newer
+  expect text_of(tab, ".primary") == go_on and tab.stored(:unsent, shift_key) == newer
   expect text_of(tab, ".note") == ""
 }
 
@@ -304,7 +304,8 @@ test "with full storage or a kept shift that can't be read, the game plays and t
   is_full = each(true, false)
   tab = open_blank_tab()
   tab.store(:local, "chalk-marks", `{"best_total": 700, "is_muted": true}`)
-  if is_full { tab.set_storage_full(true) } else { tab.store(:local, shift_key, `{"bench":`) }
+  tab.visit("/")
+  if is_full { tab.set_storage_full(true) } else { tab.store(:unsent, shift_key, `{"bench":`) }
   tab.visit("/?bench=42")
   expect text_of(tab, ".primary") == "Start a shift"
   tab.click("Start a shift")
@@ -328,7 +329,7 @@ test "storage that fills up part way leaves no older shift to go back to" {
 
 test "a shift is kept again once there's room, or after its text is damaged" {
   tab = start_part_way(true, 2)
-  if each(true, false) { tab.set_storage_full(true) } else { tab.store(:local, shift_key, "?") }
+  if each(true, false) { tab.set_storage_full(true) } else { tab.store(:unsent, shift_key, "?") }
   guess_travel(tab, 44)
   tab.set_storage_full(false)
   tab.click("Next round")

@@ -20,15 +20,17 @@ pub fn note_total(finished: Shift) {
 pub fn set_muted(muted: Bool) { @kept.change(it => it.is_muted = muted) }
 
 // The shift has a key of its own, so that damage to it can't touch the best score or the sound.
+// It's in `:unsent`, since a browser that's killed loses its last saves to `:local`, and that would
+// give a round a second guess.
 pub const shift_key = "chalk-marks-shift"
 
 // What was stored when this tab last read or wrote it.
-var shift_text = Storage.get(:local, shift_key)
+var shift_text = Storage.get(:unsent, shift_key)
 pub live kept_shift = bookmark.read(@shift_text else "")
 
 // Reads the shift again, and returns whether another tab has moved it on, replaced it or left it.
 pub fn catch_up() -> Bool {
-  latest = Storage.get(:local, shift_key)
+  latest = Storage.get(:unsent, shift_key)
   if latest == @shift_text { return false }
   @shift_text = latest
 
@@ -41,10 +43,10 @@ pub fn catch_up() -> Bool {
 pub fn keep_shift(latest: Bookmark?) -> Bool {
   if catch_up() { return false }
   @shift_text = latest.map(it => json.encode(it))
-  if not Storage.set(:local, shift_key, @shift_text) {
+  if not Storage.set(:unsent, shift_key, @shift_text) {
     // The storage is full. An older bookmark mustn't stay, or a reload would go back in time.
-    _ = Storage.set(:local, shift_key, none)
-    @shift_text = Storage.get(:local, shift_key)
+    _ = Storage.set(:unsent, shift_key, none)
+    @shift_text = Storage.get(:unsent, shift_key)
   }
 
   true

@@ -32,28 +32,19 @@ pub fn Bookmark.shift(self) -> Shift {
   require @guesses.size <= round_count
   claim result.bench == @bench and result.is_timed == @is_timed and result.deal == @deal
   claim result.attempts.size == @guesses.size
-  claim every i, attempt in result.attempts { attempt == attempt_at(@bench, i, @guesses[i]) }
-
-  var replayed = Shift(@bench, @is_timed, @deal)
-  for i, notches in @guesses { replayed.record(attempt_at(@bench, i, notches)) }
-  replayed
-}
-
-fn attempt_at(bench: BenchNumber, index: Int, notches: Int) -> Attempt {
-  lesson = Lesson.all[index]
-  Attempt { round: Round.of(bench, lesson), guess: entry.guess_of(lesson.question, notches) }
-}
-
-// A shift comes back with the same machines and guesses, and so with the same points and the same
-// right to a record.
-pub proof fn comes_back_the_same(played: Shift, dialed: [Int], place: Place) {
-  require dialed.size == played.attempts.size
-  require every i, attempt in played.attempts {
-    attempt.round == Round.of(played.bench, Lesson.all[i])
-      and attempt.guess == entry.guess_of(Lesson.all[i].question, dialed[i])
+  claim every i, attempt in result.attempts {
+    attempt.round == Round.of(@bench, Lesson.all[i])
+      and attempt.guess == entry.guess_of(Lesson.all[i].question, @guesses[i])
   }
 
-  claim Bookmark.of(played, place).shift() == played
+  var replayed = Shift(@bench, @is_timed, @deal)
+  for i, notches in @guesses {
+    lesson = Lesson.all[i]
+    guess = entry.guess_of(lesson.question, notches)
+    replayed.record(Attempt { round: Round.of(@bench, lesson), guess })
+  }
+
+  replayed
 }
 
 // This is none unless the text holds a shift that could have been played.

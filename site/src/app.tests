@@ -34,6 +34,24 @@ test "the score at the top waits for the verdict" {
   expect [".short", ".spot_on", ".due"].map(kind => tab.count(css(".pip{kind}"))) == [1, 1, 8]
 }
 
+// Round 1's answer is 0.67 counterclockwise, and a guess of 0 lets its time run out.
+test "a round that earned nothing has an empty pip, however it was lost" {
+  (guess, points, pip) = each(
+    (-31, 2, "short"),
+    (-30, 0, "no_points"),
+    (-144, 2, "long"),
+    (-145, 0, "no_points"),
+    (67, 0, "no_points"),
+    (0, 0, "no_points"),
+  )
+
+  tab = start_shift()
+  tab.type("Your guess", "{guess}")
+  wait(20s)
+  expect text_of(tab, ".score") == "{points} points"
+  expect tab.attribute(css(".pip:first-child"), "class") == "pip {pip}"
+}
+
 test "leaving a shift asks first, and the next one starts afresh" {
   tab = start_shift()
   guess_travel(tab, -67)

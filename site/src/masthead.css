@@ -12,7 +12,7 @@ button:focus-visible { outline-color: var(--brass); }
 .due { opacity: 0.4; }
 .spot_on, .close { background: var(--brass); }
 .short, .long { background: linear-gradient(transparent 50%, var(--brass) 50%); }
-.wrong_way, .unanswered { border-color: var(--red-chalk); }
+.no_points { border-color: var(--red-chalk); }
 
 @media (max-width: 52rem) {
   header { gap: 0; padding-left: 0.25rem; }

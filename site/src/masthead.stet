@@ -66,7 +66,7 @@ view Progress() {
     <div class="pips" aria-hidden="true">
       for i in 0..round_count {
         if @judged.get(i) is some(attempt) {
-          <span class="pip {attempt.grade().name}"></span>
+          <span class="pip {if attempt.points() == 0 { "no_points" } else { attempt.grade().name }}"></span>
         } else {
           <span class="pip due"></span>
         }

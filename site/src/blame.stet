@@ -83,7 +83,7 @@ fn misread(stages: [Stage], index: Int, slip: Slip) -> List<Stage> {
 }
 
 // Each slip at each stage.
-fn misreadings(question: Question, stages: [Stage]) -> List<Suspect> {
+pub fn misreadings(question: Question, stages: [Stage]) -> List<Suspect> {
   claim every it in result {
     0 <= it.stage < stages.size
       and it.outcome == question.answer(misread(stages, it.stage, it.slip))

@@ -1,5 +1,7 @@
 // A plain model of what the player is told. It pairs each sentence with the sum that the sentence
-// describes, and shares no code with blame.stet, finding.stet or train.stet.
+// describes, and shares no code with blame.stet, book.stet, finding.stet or train.stet.
+import ./blame { Slip }
+import ./book { Mark }
 import ./entry { dial_end }
 import ./finding
 import ./generator { generate }
@@ -10,7 +12,7 @@ import ./shift { Attempt, Round }
 import ./train { Stage }
 import ./wording { amount, fraction }
 
-data Reading { stage_number: Int, words: Text, outcome: Ratio }
+data Reading { stage_number: Int, slip: Slip, words: Text, outcome: Ratio }
 
 // Each step is a stage's two tooth counts, of which the first is negative if it reverses.
 fn answer_for(question: Question, steps: [(Int, Int)]) -> Ratio {
@@ -36,7 +38,7 @@ fn steps_of(stages: [Stage]) -> List<(Int, Int)> {
 }
 
 // Each thing that the player might be told of a stage, and the step that they'd have taken it for.
-fn slips_at(stages: [Stage], index: Int) -> List<(Text, (Int, Int))> {
+fn slips_at(stages: [Stage], index: Int) -> List<(Slip, Text, (Int, Int))> {
   stage = stages[index]
   (sign, driver, driven) = (sign_of(stage), Int(stage.driver), Int(stage.driven))
   place = "stage {index + 1}"
@@ -47,16 +49,22 @@ fn slips_at(stages: [Stage], index: Int) -> List<(Text, (Int, Int))> {
   }
 
   ratios = "×{fraction(Ratio(driver, driven))} as ×{fraction(Ratio(driven, driver))}"
-  var slips: List<(Text, (Int, Int))> = [
-    (direction, (-sign * driver, driven)),
-    ("reversed the ratio of {place}, reading {ratios}", (sign * driven, driver)),
-    ("overlooked that the wheels of {place} differ in size", (sign, 1)),
-    ("overlooked {place} altogether", (1, 1)),
+  var slips: List<(Slip, Text, (Int, Int))> = [
+    (:wrong_way, direction, (-sign * driver, driven)),
+    (:upside_down, "reversed the ratio of {place}, reading {ratios}", (sign * driven, driver)),
+    (:ignored_sizes, "overlooked that the wheels of {place} differ in size", (sign, 1)),
+    (:skipped, "overlooked {place} altogether", (1, 1)),
   ]
   if index > 0 {
     before = stages[index - 1].driven
     wheels = "a wheel of {driver} teeth takes over from one of {before}"
-    slips.push(("overlooked the shared axle at {place}, where {wheels}", (sign * before, driven)))
+    slips.push(
+      (
+        :missed_axle,
+        "overlooked the shared axle at {place}, where {wheels}",
+        (sign * before, driven),
+      )
+    )
   }
 
   slips
@@ -65,11 +73,12 @@ fn slips_at(stages: [Stage], index: Int) -> List<(Text, (Int, Int))> {
 fn readings_of(question: Question, stages: [Stage]) -> List<Reading> {
   var readings = List<Reading>()
   for index in 0..stages.size {
-    for (words, step) in slips_at(stages, index) {
+    for (slip, words, step) in slips_at(stages, index) {
       var steps = steps_of(stages)
       steps[index] = step
       readings.push(Reading {
         stage_number: index + 1,
+        slip,
         words,
         outcome: answer_for(question, steps),
       })
@@ -84,9 +93,20 @@ fn is_within_a_tenth(guess: Ratio, outcome: Ratio) -> Bool {
   Ratio(9, 10).is_at_most(share) and share.is_at_most(Ratio(11, 10))
 }
 
+fn mark_for(answer: Ratio, readings: [Reading], guess: Ratio) -> Mark {
+  if is_within_a_tenth(guess, answer) { return :right }
+  kinds = Slip.all.filter(slip => {
+    readings.any(it => it.slip == slip and is_within_a_tenth(guess, it.outcome))
+  })
+
+  if kinds.size == 1 { :slip(kinds[0]) } else { :other_miss }
+}
+
 fn check_finding(round: Round, readings: [Reading], notches: Int) {
   question = round.puzzle.question
   guess = entry.guess_of(question, notches) else return
+  expect book.mark(question, round.puzzle.machine.stages, guess)
+    == mark_for(round.puzzle.answer(), readings, guess)
   told = finding.explain(Attempt { round, guess })
   expect (told is none) == is_within_a_tenth(guess, round.puzzle.answer())
   text = told else return
@@ -123,7 +143,7 @@ pub fn check_findings(round: Round) {
   }
 }
 
-test "whatever the guess, the words describe a misreading that fits it" (
+test "whatever the guess, the words describe a misreading that fits it, and the mark is right" (
   seed: u16,
   lesson: Lesson,
 ) {

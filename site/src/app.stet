@@ -5,6 +5,8 @@ import ./game
 import ./masthead { Masthead }
 import ./revealing { Revealing }
 import ./saved
+import ./slip_book { SlipBook }
+import ./study
 import ./summary { Summary }
 import ./welcome { Welcome }
 
@@ -14,18 +16,22 @@ view Page() {
   // Keys are heard out here, so that they work wherever the focus is.
   <div class="workshop light" on.keydown={game.press(event)}>
     <Masthead/>
-    match game.screen {
-      :summary => <Summary shift={game.shift}/>
-      :welcome => <Welcome/>
-      :asking(round) => <Asking key={round.lesson} round={round} is_timed={game.shift.is_timed}/>
-      :revealing(attempt) => <Revealing
-        key={attempt.round.lesson}
-        attempt={attempt}
-        onward={if game.shift.is_over() { "See the day book" } else { "Next round" }}
-        on.verdict={game.show_verdict()}
-        on.leave={game.go_on()}
-      />
-    }
+    if study.is_book_open { <SlipBook book={saved.slip_book}/> } else { <Playing/> }
     <tooltips.Tooltips/>
   </div>
+}
+
+view Playing() {
+  match game.screen {
+    :summary => <Summary shift={game.shift}/>
+    :welcome => <Welcome/>
+    :asking(round) => <Asking key={round.lesson} round={round} is_timed={game.shift.is_timed}/>
+    :revealing(attempt) => <Revealing
+      key={attempt.round.lesson}
+      attempt={attempt}
+      onward={if game.shift.is_over() { "See the day book" } else { "Next round" }}
+      on.verdict={game.show_verdict()}
+      on.leave={game.go_on()}
+    />
+  }
 }

@@ -1,4 +1,5 @@
 // The slip book: what each of the player's latest guesses counts for.
+import json { Json }
 import ./blame { Slip, misreadings }
 import ./puzzle { Question }
 import ./ratio { Ratio }
@@ -35,6 +36,8 @@ pub fn mark(question: Question, stages: [Stage], guess: Ratio) -> Mark {
 // The oldest mark comes first.
 pub type Book { pub readonly marks: List<Mark> = [] }
   claim @marks.size <= guesses_kept
+
+pub Book is Json
 
 pub fn Book.new() -> Book { Book {} }
 

@@ -145,7 +145,11 @@ pub fn answer() {
   @shift.record(attempt)
   @screen = :revealing(attempt)
   keep()
-  if @screen is :revealing(_) and @shift.is_over() { finish() }
+
+  // If another tab has the shift by now, this guess was never given.
+  if @screen is not :revealing(_) { return }
+  if attempt.mark() is some(mark) { saved.enter_in_book(mark) }
+  if @shift.is_over() { finish() }
 }
 
 fn finish() {

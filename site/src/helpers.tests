@@ -66,3 +66,6 @@ pub fn play_shift(tab: BrowserTab) {
     tab.click(if i < 9 { "Next round" } else { "See the day book" })
   }
 }
+
+// The slip book's counts, in the order that it has them.
+pub fn book_shown(tab: BrowserTab) -> Text { text_of(tab, ".tally li, .slips h3") }

@@ -4,6 +4,7 @@ import ./game
 import ./leaving { LeaveQuestion }
 import ./saved
 import ./shift { round_count }
+import ./study
 
 pub view Masthead() {
   live sound_label = if saved.is_muted { "Turn the sound on" } else { "Turn the sound off" }
@@ -17,7 +18,7 @@ pub view Masthead() {
 
   <header on.keydown={press(event)}>
     <h1>"Where the Chalk Marks Meet"</h1>
-    if game.screen is not :welcome {
+    if game.screen is not :welcome and not study.is_book_open {
       <Progress/>
       <HouseButton/>
     }

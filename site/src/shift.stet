@@ -1,5 +1,6 @@
 // One game: a round of each lesson, in order.
 import ./blame { Suspect }
+import ./book { Mark }
 import ./generator
 import ./lessons { Lesson }
 import ./puzzle { Puzzle }
@@ -52,6 +53,14 @@ pub fn Attempt.suspects(self) -> List<Suspect> {
 
   guess = @guess else return []
   blame.suspects(@round.puzzle.question, @round.puzzle.machine.stages, guess)
+}
+
+// What the guess counts for in the slip book.
+pub fn Attempt.mark(self) -> Mark? {
+  spec puzzle = @round.puzzle
+  claim result == @guess.map(given => book.mark(puzzle.question, puzzle.machine.stages, given))
+
+  book.mark(@round.puzzle.question, @round.puzzle.machine.stages, try @guess)
 }
 
 // How a shift came by its bench. Whoever has a link may have seen its machines already.

@@ -9,6 +9,7 @@ main.summary {
 .result > footer { position: static; }
 .rounds { padding-bottom: var(--ticket-padding); }
 .rounds hgroup p, .shared, .best, .no-record { color: var(--faded-ink); font-size: 0.92rem; overflow-wrap: anywhere; }
+.habit { color: var(--red-ink); }
 button.link { min-height: 0; color: var(--red-ink); font-size: inherit; text-align: left; }
 
 .medal { display: grid; place-items: center; align-self: center; width: 11.5rem; }

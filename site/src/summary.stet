@@ -9,6 +9,7 @@ import ./ratio { Ratio }
 import ./saved
 import ./scoring
 import ./shift { Attempt, Shift, best_total }
+import ./study
 import ./wording
 
 data Line { index: Int, title: Text, guess: Text, answer: Text, verdict: Text, points: Int }
@@ -49,10 +50,14 @@ pub view Summary(shift: Shift) {
       if saved.best_total is some(best) {
         <p class="best">"Your best against the clock is {best}."</p>
       }
+      if saved.slip_book.usual_slip() is some(slip) {
+        <p class="habit">"Your usual slip: "<strong>{slip.title}</strong></p>
+      }
       <footer>
         <button class="primary" on.click={game.start(is_timed: true)}>
           if shift.is_timed { "Start another shift" } else { "Start a shift against the clock" }
         </button>
+        <button on.click={study.open_book()}>"Your slips"</button>
         <Share shift={shift}/>
       </footer>
     </section>

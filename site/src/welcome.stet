@@ -9,6 +9,7 @@ import ./leaving { LeaveQuestion }
 import ./saved
 import ./scene { Scene }
 import ./shift { best_total }
+import ./study
 
 const swing_ms = 7000.0
 
@@ -40,7 +41,8 @@ pub view Welcome() {
     }
   }
 
-  <main>
+  // The Enter that led back here may still be held down, and mustn't start a clock.
+  <main on.keydown.enter={if event.repeat { event.prevent_default() }}>
     <div class="slate">
       <Bench
         scene={@showpiece}
@@ -76,7 +78,10 @@ pub view Welcome() {
         >
           "Start a shift"
         </button>
-        <button on.click={ask_to_start(is_timed: false)}>"Practice without the clock"</button>
+        <div class="pair">
+          <button on.click={ask_to_start(is_timed: false)}>"Practice without the clock"</button>
+          <button on.click={study.open_book()}>"Your slips"</button>
+        </div>
       </footer>
     </section>
   </main>

@@ -1,0 +1,17 @@
+main { grid-template: minmax(0, auto) / minmax(0, 46rem); place-content: safe center; }
+.ticket { padding-bottom: var(--ticket-padding); }
+button { flex: none; background: #e5d6b2; color: var(--ink); }
+button:hover { background: #dbc99e; }
+
+.extent, .advice { color: var(--faded-ink); font-size: 0.95rem; line-height: 1.3; }
+.tally, .slips { padding: 0; list-style: none; }
+li { margin: 0; }
+.tally { display: flex; gap: 1.6rem; }
+.tally strong { font-size: 1.5rem; line-height: 1; }
+
+.slips li { padding: 0.55rem 0.5rem; border-top: 1px solid var(--rule); }
+.usual { background: rgb(200 60 30 / 0.08); }
+.usual .eyebrow { color: var(--red-ink); }
+h3 { font-size: 1.12rem; font-weight: 600; }
+.count { display: inline-block; min-width: 1.7em; margin-left: 0.2rem; border-radius: 1em; background: var(--ink); color: var(--paper); font-size: 0.9rem; text-align: center; }
+.usual .count { background: var(--red-ink); }

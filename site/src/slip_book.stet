@@ -1,0 +1,52 @@
+// The slip book's page: what the latest guesses came to, and how to avoid each slip.
+import icons { Icon }
+import ./blame { Slip }
+import ./book { Book }
+import ./game
+import ./study
+
+pub view SlipBook(book: Book) {
+  <main tabindex="-1" autofocus>
+    <section class="ticket">
+      <header>
+        <h2>"Your slips"</h2>
+        <button on.click={study.close_book()}>
+          <Icon name={icons.arrow_left}/>
+          if game.screen is :summary { "Back to the day book" } else { "Back to the start" }
+        </button>
+      </header>
+      <p class="extent">
+        match book.marks.size {
+          0 => "No guesses yet. Each one that you give in a shift is entered here."
+          1 => "From your last guess."
+          else => "From your last {book.marks.size} guesses."
+        }
+      </p>
+      <ul class="tally">
+        <li><strong>"{book.count(:right)}"</strong>" right"</li>
+        <li>
+          misses = book.count(:other_miss)
+          <strong>"{misses}"</strong>
+          if misses == 1 { " other miss" } else { " other misses" }
+        </li>
+      </ul>
+      <ol class="slips">
+        for slip in book.ranked() {
+          <Entry slip={slip} book={book}/>
+        }
+      </ol>
+    </section>
+  </main>
+}
+
+view Entry(slip: Slip, book: Book) {
+  live is_usual = book.usual_slip() == slip
+
+  <li class.usual={@is_usual}>
+    <hgroup>
+      if @is_usual { <p class="eyebrow">"Your usual slip"</p> }
+      <h3>"{slip.title} "<span class="count">"{book.count(:slip(slip))}"</span></h3>
+    </hgroup>
+    <p class="advice">{slip.advice}</p>
+  </li>
+}

@@ -6,12 +6,12 @@ import ./scoring { is_close }
 import ./train { Stage }
 
 // Where several slips explain a guess equally well, or are equally common, the earliest here leads.
-pub table Slip | title: Str | advice: Str {
-  wrong_way | "Wrong direction" | "Count the reversals first: one for each mesh, and one for each crossed belt."
-  upside_down | "Reversed ratio" | "Ask which wheel drives, since small driving large always slows things down."
-  missed_axle | "Missed axle" | "Where two wheels share an axle, carry on from the one that drives the next."
-  ignored_sizes | "Sizes ignored" | "Compare the two wheels of every pair, since the smaller always turns further."
-  skipped | "Stage skipped" | "Follow the motion from the crank to the chalk, one pair of wheels at a time."
+pub table Slip  | title: Str        | advice: Str {
+  wrong_way     | "Wrong direction" | "Count the reversals first: one for each mesh, and one for each crossed belt."
+  upside_down   | "Reversed ratio"  | "Ask which wheel drives, since small driving large always slows things down."
+  missed_axle   | "Missed axle"     | "Where two wheels share an axle, carry on from the one that drives the next."
+  ignored_sizes | "Sizes ignored"   | "Compare the two wheels of every pair, since the smaller always turns further."
+  skipped       | "Stage skipped"   | "Follow the motion from the crank to the chalk, one pair of wheels at a time."
 }
 
 // A misreading of one stage, and the answer that it leads to.

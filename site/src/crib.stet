@@ -24,7 +24,7 @@ view Entry(title: Str, words: Str, children: view()) {
   </li>
 }
 
-view Gear(x: F64, teeth: Int, phase: F64) {
+pub view Gear(x: F64, teeth: Int, phase: F64) {
   <g transform="translate({x} 0) {plane.rotation(phase)}">
     <path class="sketch" d={outlines.gear(teeth)}/>
     <circle r="2"/>

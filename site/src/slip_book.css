@@ -9,7 +9,16 @@ li { margin: 0; }
 .tally { display: flex; gap: 1.6rem; }
 .tally strong { font-size: 1.5rem; line-height: 1; }
 
-.slips li { padding: 0.55rem 0.5rem; border-top: 1px solid var(--rule); }
+.slips li {
+  display: grid;
+  grid-template-columns: 5.2rem minmax(0, 1fr);
+  gap: 0.1rem 0.8rem;
+  align-items: center;
+  padding: 0.55rem 0.5rem;
+  border-top: 1px solid var(--rule);
+}
+
+.slips :global(.slip-sketch) { grid-row: span 2; }
 .usual { background: rgb(200 60 30 / 0.08); }
 .usual .eyebrow { color: var(--red-ink); }
 h3 { font-size: 1.12rem; font-weight: 600; }

@@ -3,6 +3,7 @@ import icons { Icon }
 import ./blame { Slip }
 import ./book { Book }
 import ./game
+import ./slip_sketch { SlipSketch }
 import ./study
 
 pub view SlipBook(book: Book) {
@@ -43,6 +44,7 @@ view Entry(slip: Slip, book: Book) {
   live is_usual = book.usual_slip() == slip
 
   <li class.usual={@is_usual}>
+    <SlipSketch slip={slip}/>
     <hgroup>
       if @is_usual { <p class="eyebrow">"Your usual slip"</p> }
       <h3>"{slip.title} "<span class="count">"{book.count(:slip(slip))}"</span></h3>

@@ -30,7 +30,7 @@ test "the book opens empty from the first screen, and leads back there" {
   tab = open_tab("/")
   tab.click("Your slips")
   expect book_shown(tab) == empty_book and text_of(tab, ".extent").starts_with("No guesses yet.")
-  expect Set.of(tab.texts(css(".advice"))).size == 5
+  expect Set.of(tab.texts(css(".advice"))).size == 5 and tab.count(css("li > .slip-sketch")) == 5
   tab.click("Back to the start")
   expect tab.is_focused("Start a shift")
 }

@@ -150,7 +150,7 @@ main {
 }
 
 dialog { background: var(--paper); color: var(--ink); }
-dialog button:not(.primary) { background: #e5d6b2; }
+dialog button:not(.primary, .danger) { background: #e5d6b2; }
 
 /* Tables are ruled straight onto the paper. */
 .ledger { border: 0; border-radius: 0; background: none; box-shadow: none; }

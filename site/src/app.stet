@@ -1,4 +1,5 @@
 import storage
+import widgets/dialog
 import widgets/tooltips
 import ./asking { Asking }
 import ./game
@@ -10,6 +11,8 @@ import ./study
 import ./summary { Summary }
 import ./welcome { Welcome }
 
+claim before saved.clear_book() { dialog.confirm returned true }
+
 live other_tabs = storage.watch(saved.shift_key, on.outside_change: game.give_way_to_other_tabs())
 
 view Page() {
@@ -17,6 +20,7 @@ view Page() {
   <div class="workshop light" on.keydown={game.press(event)}>
     <Masthead/>
     if study.is_book_open { <SlipBook book={saved.slip_book}/> } else { <Playing/> }
+    <dialog.ConfirmDialog/>
     <tooltips.Tooltips/>
   </div>
 }

@@ -55,10 +55,18 @@ pub fn keep_shift(latest: Bookmark?) -> Bool {
 
 // The book has a key of its own too. It's in the shift's area, so that a browser that's killed
 // doesn't keep a guess in one and lose it from the other.
-live kept_book = storage.slot("chalk-marks-book", Book(), area: :unsent, shows_notice: false)
+const book_key = "chalk-marks-book"
+live kept_book = storage.slot(book_key, Book(), area: :unsent, shows_notice: false)
 pub live slip_book = @kept_book.value
 
 // A tab that was frozen may not have heard what the others entered.
 pub fn read_book_again() { @kept_book.read_again() }
 
 pub fn enter_in_book(mark: Mark) { @kept_book.change(it => it.enter(mark)) }
+
+pub fn clear_book() {
+  @kept_book.set(Book())
+
+  // Full storage may refuse even an empty book, but removing one takes no room.
+  _ = Storage.set(:unsent, book_key, none)
+}

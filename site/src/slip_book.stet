@@ -7,8 +7,9 @@ import ./slip_sketch { SlipSketch }
 import ./study
 
 pub view SlipBook(book: Book) {
-  <main tabindex="-1" autofocus>
-    <section class="ticket">
+  <main>
+    // The ticket has the focus, so that the keys scroll it.
+    <section class="ticket" tabindex="-1" autofocus>
       <header>
         <h2>"Your slips"</h2>
         <button on.click={study.close_book()}>
@@ -36,6 +37,7 @@ pub view SlipBook(book: Book) {
           <Entry slip={slip} book={book}/>
         }
       </ol>
+      <button class="clear" on.click={study.ask_to_clear()}>"Clear the book"</button>
     </section>
   </main>
 }

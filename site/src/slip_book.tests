@@ -210,3 +210,46 @@ test "an Enter that's held down on the way back from the book starts nothing" {
   tab.key_up("enter")
   expect tab.is_focused("Start a shift")
 }
+
+test "case 8: what was saved before there was a book survives it, and survives clearing it" {
+  (kept, shift) = (
+    `{"best_total":700,"is_muted":true}`,
+    `{"bench":42,"is_timed":true,"deal":"at_random",`
+      + `"guesses":[-67,125,44],"place":{"asking":[0,9500]}}`,
+  )
+
+  tab = open_blank_tab()
+  tab.store(:local, "chalk-marks", kept)
+  tab.visit("/")
+  tab.store(:unsent, "chalk-marks-shift", shift)
+  expect book_after_reload(tab) == empty_book
+  tab.click("Back to the start")
+  tab.click(go_on)
+  expect text_of(tab, ".score") == "300 points"
+  guess_meeting(tab, 3)
+  expect book_after_reload(tab) == empty_book.replace("0 right", "1 right")
+
+  tab.click("Clear the book")
+  tab.click("Clear")
+  expect book_shown(tab) == empty_book and book_after_reload(tab) == empty_book
+  tab.click("Back to the start")
+  expect text_of(tab, ".note") == "Your best is 700 of 1000."
+  expect tab.is_visible("Turn the sound on") and tab.stored(:local, "chalk-marks") == kept
+  tab.click(go_on)
+  tab.click("Skip")
+  expect text_of(tab, ".eyebrow").starts_with("Round 4") and text_of(tab, ".score") == "400 points"
+}
+
+test "the book is only cleared on a yes, and even with full storage" {
+  tab = start_shift()
+  give(tab, 1, [-67])
+  before = book_after_reload(tab)
+  tab.set_storage_full(each(false, true))
+  answer = each("Keep it", "escape", "enter", "Clear")
+  tab.press_in("Clear the book", "enter")
+  expect tab.is_visible("Clear the book?")
+  if answer is "escape" | "enter" { tab.press(answer) } else { tab.click(answer) }
+  after = if answer == "Clear" { empty_book } else { before }
+  expect not tab.is_visible("Clear the book?") and book_shown(tab) == after
+  expect book_after_reload(tab) == after
+}

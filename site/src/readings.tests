@@ -1,5 +1,5 @@
 // A plain model of what the player is told. It pairs each sentence with the sum that the sentence
-// describes, and shares no code with blame.stet, book.stet, finding.stet or train.stet.
+// describes, and shares no code with blame.stet, book.stet, finding.stet, train.stet or trap.stet.
 import ./blame { Slip }
 import ./book { Mark }
 import ./entry { dial_end }
@@ -8,8 +8,10 @@ import ./generator { generate }
 import ./lessons { Lesson }
 import ./puzzle { Question, latest_meeting }
 import ./ratio { Ratio }
+import ./scoring
 import ./shift { Attempt, Round }
 import ./train { Stage }
+import ./trap
 import ./wording { amount, fraction }
 
 data Reading { stage_number: Int, slip: Slip, words: Text, outcome: Ratio }
@@ -156,4 +158,31 @@ test "whatever the guess, the words describe a misreading that fits it, and the 
   }
 
   for notches in least..=most { check_finding(round, readings, notches) }
+}
+
+// Each trap's stage number, and its figure in hundredths.
+pub fn traps_for(stages: [Stage], slip: Slip) -> List<(Int, Int)> {
+  (answer, readings) = (answer_for(:travel, steps_of(stages)), readings_of(:travel, stages))
+  var found = List<(Int, Int)>()
+  for it in readings {
+    exact = F64(100 * it.outcome.top) / F64(it.outcome.bottom)
+    if it.slip != slip or not 25.0 <= exact.abs() <= 300.0 { continue }
+    hundredths = exact.round().to_int() else panic("it's on the dial")
+    guess = Ratio(hundredths, 100)
+    if scoring.points(guess, answer) <= 50 and mark_for(answer, readings, guess) == :slip(slip) {
+      found.push((it.stage_number, hundredths))
+    }
+  }
+
+  found
+}
+
+// The figure is compared as the player reads it.
+pub fn check_traps(stages: [Stage], slip: Slip) {
+  expect trap.traps(stages, slip).map(it => (it.stage + 1, amount(:travel, it.outcome)))
+    == traps_for(stages, slip).map(it => (it.0, amount(:travel, Ratio(it.1, 100))))
+}
+
+test "every trap is found, and nothing else is" (seed: u16, lesson: Lesson, slip: Slip) {
+  check_traps(generate(seed, lesson).machine.stages, slip)
 }

@@ -1,9 +1,12 @@
 // Each machine that a player can be given, put through the checks that the other tests only try on
 // a sample. A fault can be as rare as one machine in a thousand. And the generator tries until it
 // succeeds, so only running it shows that it ends.
+import ./blame { Slip }
+import ./drill { last_drill }
 import ./entry
 import ./generator
 import ./lessons { Lesson }
+import ./puzzle { Puzzle }
 import ./readings
 import ./scene { Scene }
 import ./shift { Round, last_bench }
@@ -14,9 +17,24 @@ test "every machine of every bench keeps the rules" {
   (bench, lesson) = (each(1..=last_bench), each(Lesson.all))
   puzzle = generator.generate(bench, lesson)
   generator.check_follows_a_plan(puzzle, lesson)
+  readings.check_findings(Round { lesson, puzzle })
+  check_machine(puzzle)
+}
+
+test "every machine of every drill keeps the rules, and holds a trap" {
+  set_time_limit(20m)
+  (number, slip) = (each(1..=last_drill), each(Slip.all))
+  for puzzle in drill.deal(slip, number).puzzles {
+    generator.check_could_be_a_shifts_travel(puzzle)
+    expect not readings.traps_for(puzzle.machine.stages, slip).is_empty()
+    readings.check_traps(puzzle.machine.stages, slip)
+    check_machine(puzzle)
+  }
+}
+
+fn check_machine(puzzle: Puzzle) {
   expect puzzle.machine.stages != generator.showpiece.machine.stages
   entry.check_full_marks_can_be_won(puzzle)
-  readings.check_findings(Round { lesson, puzzle })
 
   drawn = Scene.of(puzzle)
   scene.check_shows_the_train(drawn, puzzle.machine.stages)

@@ -1,12 +1,14 @@
 // Makes up puzzles. It only proposes: `Machine.assemble` and `Puzzle.of` decide what's allowed, and
 // whatever they reject is thrown away.
 import random { Rng }
+import ./blame { Slip }
 import ./lessons { Lesson, Piece }
 import ./machine { Machine }
 import ./parts { Point, radius_per_tooth }
 import ./puzzle { Puzzle, Question }
 import ./ratio { Ratio }
 import ./train { Link, Stage, Teeth }
+import ./trap
 
 const gear_sizes: List<Teeth> = [12, 15, 16, 18, 20, 24, 27, 30, 32, 36, 40, 45, 48]
 const pulley_sizes: List<Teeth> = [10, 12, 15, 16, 18, 20, 24, 30, 32]
@@ -32,10 +34,26 @@ pub fn generate(seed: Int, lesson: Lesson) -> Puzzle {
   plan = rng.choice(lesson.plans()) else panic("every lesson has a plan")
   loop {
     stages = choose_stages(edit rng, plan, lesson.question)
-    if not puzzle.is_fair(lesson.question, stages) or not is_readable(stages) { continue }
-    machine = lay_out(edit rng, stages) else continue
-    if Puzzle.of(lesson.question, machine) is some(found) { return found }
+    if build(edit rng, lesson.question, stages) is some(found) { return found }
   }
+}
+
+// A travel of a shift's kind, with this many stages and a trap for the slip. Some plans can hold no
+// such trap, so each try chooses its plan again.
+pub fn with_trap(edit rng: Rng, stage_count: Int, slip: Slip) -> Puzzle {
+  travels = Lesson.all.filter(lesson => lesson.question == :travel)
+  plans = travels.flat_map(lesson => lesson.plans()).filter(plan => plan.size == stage_count)
+  loop {
+    plan = rng.choice(plans) else panic("a shift has travels of one to five stages")
+    stages = choose_stages(edit rng, plan, :travel)
+    if trap.traps(stages, slip).is_empty() { continue }
+    if build(edit rng, :travel, stages) is some(found) { return found }
+  }
+}
+
+fn build(edit rng: Rng, question: Question, stages: [Stage]) -> Puzzle? {
+  if not puzzle.is_fair(question, stages) or not is_readable(stages) { return none }
+  Puzzle.of(question, try lay_out(edit rng, stages))
 }
 
 fn choose_stages(edit rng: Rng, plan: [Piece], question: Question) -> List<Stage> {

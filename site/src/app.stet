@@ -29,7 +29,15 @@ view Playing() {
   match game.screen {
     :summary => <Summary shift={game.shift}/>
     :welcome => <Welcome/>
-    :asking(round) => <Asking key={round.lesson} round={round} is_timed={game.shift.is_timed}/>
+    :asking(round) => <Asking
+      key={round.lesson}
+      round={round}
+      notches={game.notches}
+      ms_left={if game.shift.is_timed { game.ms_left } else { none }}
+      on.choose={game.set_notches(value)}
+      on.answer={game.answer()}
+      on.tick={game.tick(value)}
+    />
     :revealing(attempt) => <Revealing
       key={attempt.round.lesson}
       attempt={attempt}

@@ -4,7 +4,7 @@ import ./chalk { CrankArrow, DialFace, GuessTrail, MeetingPoint }
 import ./countdown { Countdown }
 import ./crib { Crib }
 import ./entry { dial_end, notches_per_turn }
-import ./game
+import ./keys
 import ./plane { Spot }
 import ./puzzle { latest_meeting, most_travel }
 import ./ratio { Ratio }
@@ -13,24 +13,33 @@ import ./shift { Round, round_count }
 import ./sound
 import ./wording
 
-pub view Asking(round: Round, is_timed: Bool) {
+// `ms_left` is none if the round has no clock.
+pub view Asking(
+  round: Round,
+  notches: Int,
+  ms_left: Int?,
+  on.choose: Int,
+  on.answer,
+  on.tick: Int,
+) {
   live question = round.puzzle.question
   live scene = Scene.of(round.puzzle)
-  live readout = game.guess.map(it => wording.amount(@question, it)) else "No guess yet"
+  live guess = entry.guess_of(@question, notches)
+  live readout = @guess.map(it => wording.amount(@question, it)) else "No guess yet"
 
   // A ratchet clicks for every twentieth of a turn on the dial.
-  live pawl = if @question == :travel { game.notches / 5 } else { game.notches }
+  live pawl = if @question == :travel { notches / 5 } else { notches }
 
   task click_round {
     restart on @pawl
 
-    if game.notches != 0 { sound.ratchet() }
+    if notches != 0 { sound.ratchet() }
   }
 
   <main id="round" tabindex="-1" autofocus>
     <div class="slate">
       if @question == :travel {
-        <WindingBench scene={@scene}/>
+        <WindingBench scene={@scene} notches={notches} on.choose={on.choose(value)}/>
       } else {
         <Bench scene={@scene} turns={0.0} aria-label="The machine, standing still">
           <CrankArrow scene={@scene}/>
@@ -45,12 +54,8 @@ pub view Asking(round: Round, is_timed: Bool) {
           <p class="eyebrow">"Round {round.number()} of {round_count}"</p>
           <h2>{round.lesson.title}</h2>
         </hgroup>
-        if is_timed {
-          <Countdown
-            seconds={round.puzzle.seconds()}
-            ms_left={game.ms_left}
-            on.tick={game.tick(value)}
-          />
+        if ms_left is some(left) {
+          <Countdown seconds={round.puzzle.seconds()} ms_left={left} on.tick={on.tick(value)}/>
         }
       </header>
       <p class="prompt">{wording.prompt(@question)}</p>
@@ -58,13 +63,13 @@ pub view Asking(round: Round, is_timed: Bool) {
       <div class="reminder"><Crib/></div>
       // The footer stays in view, so no answer has to be scrolled to while the clock runs.
       <footer>
-        <output class="readout" class.blank={game.guess is none}>{@readout}</output>
+        <output class="readout" class.blank={@guess is none}>{@readout}</output>
         if @question == :travel {
-          <TravelSlider readout={@readout}/>
+          <TravelSlider readout={@readout} notches={notches} on.choose={on.choose(value)}/>
         } else {
-          <TurnPicker/>
+          <TurnPicker notches={notches} on.choose={on.choose(value)}/>
         }
-        <button class="primary" disabled={game.guess is none} on.click={game.answer()}>
+        <button class="primary" disabled={@guess is none} on.click={on.answer()}>
           "Turn the crank"
         </button>
       </footer>
@@ -73,7 +78,7 @@ pub view Asking(round: Round, is_timed: Bool) {
 }
 
 // A press or a drag anywhere on the slate winds the dial toward the pointer.
-view WindingBench(scene: Scene) {
+view WindingBench(scene: Scene, notches: Int, on.choose: Int) {
   var holder: Int? = none
 
   fn follow(event: PointerEvent) {
@@ -82,9 +87,7 @@ view WindingBench(scene: Scene) {
     from_axle = spot - scene.last_wheel().center
 
     // Right on the axle, the least tremor would spin the dial.
-    if from_axle.length() > 2.0 * scene.unit {
-      game.set_notches(entry.wind(game.notches, from_axle.angle()))
-    }
+    if from_axle.length() > 2.0 * scene.unit { on.choose(entry.wind(notches, from_axle.angle())) }
   }
 
   fn take_hold(event: PointerEvent) {
@@ -105,11 +108,11 @@ view WindingBench(scene: Scene) {
   >
     <CrankArrow scene={scene}/>
     <DialFace scene={scene}/>
-    <GuessTrail scene={scene} turns={F64(game.notches) / F64(notches_per_turn)} has_handle={true}/>
+    <GuessTrail scene={scene} turns={F64(notches) / F64(notches_per_turn)} has_handle={true}/>
   </Bench>
 }
 
-view TravelSlider(readout: Text) {
+view TravelSlider(readout: Text, notches: Int, on.choose: Int) {
   <div class="travel-slider">
     <input
       type="range"
@@ -117,8 +120,8 @@ view TravelSlider(readout: Text) {
       aria-valuetext={readout}
       min={-dial_end}
       max={dial_end}
-      value={game.notches}
-      on.input={game.set_notches(value)}
+      value={notches}
+      on.input={on.choose(value)}
     />
     <div class="scale" aria-hidden="true">
       for turns in -most_travel..=most_travel {
@@ -130,13 +133,14 @@ view TravelSlider(readout: Text) {
   </div>
 }
 
-view TurnPicker() {
+view TurnPicker(notches: Int, on.choose: Int) {
   // The game's arrows take the place of the radio buttons' own, so the focus has to be moved along.
   fn press(event: KeyEvent) {
     if not event.key.starts_with("Arrow") { return }
     event.stop_propagation()
-    game.press(event)
-    if game.guess is not none { Window.focus("turns-{game.notches}") }
+    some(:choose(turns)) = keys.take_move(event, :meeting, notches) else return
+    on.choose(turns)
+    Window.focus("turns-{turns}")
   }
 
   <div
@@ -146,13 +150,13 @@ view TurnPicker() {
     on.keydown={press(event)}
   >
     for turns in 1..=latest_meeting {
-      <label class.chosen={game.notches == turns}>
+      <label class.chosen={notches == turns}>
         <input
           type="radio"
           name="turns"
           id="turns-{turns}"
-          checked={game.notches == turns}
-          on.change={game.set_notches(turns)}
+          checked={notches == turns}
+          on.change={on.choose(turns)}
         />
         "{turns}"
       </label>

@@ -4,6 +4,7 @@ import router
 import ./bookmark { Bookmark, Place }
 import ./clock
 import ./entry
+import ./keys
 import ./saved
 import ./shift { Attempt, BenchNumber, Round, Shift, last_bench }
 
@@ -16,12 +17,6 @@ pub live is_clock_running = @shift.is_timed and @screen is :asking(_)
 
 // The guess that's being made in the round that's being asked.
 pub var notches = 0
-
-pub live guess = if @screen is :asking(round) {
-  entry.guess_of(round.puzzle.question, @notches)
-} else {
-  none
-}
 
 // What that round's clock has left.
 pub var ms_left = 0
@@ -123,25 +118,19 @@ pub fn set_notches(chosen: Int) {
   keep()
 }
 
-// The arrows move the guess, and Enter gives it.
 pub fn press(event: KeyEvent) {
   :asking(round) = @screen else return
-  if event.alt or event.ctrl or event.meta { return }
-  if event.key == "Enter" {
-    // The Enter that went on with a shift may still be held down.
-    if @guess is none or event.repeat { return }
-    answer()
-  } else {
-    set_notches(entry.nudge(round.puzzle.question, @notches, event.key) else return)
+  move = keys.take_move(event, round.puzzle.question, @notches) else return
+  match move {
+    :choose(chosen) => set_notches(chosen)
+    :give => answer()
   }
-
-  event.prevent_default()
 }
 
 // Gives the guess as it stands.
 pub fn answer() {
   :asking(round) = @screen else return
-  attempt = Attempt { round, guess: @guess }
+  attempt = Attempt { round, guess: entry.guess_of(round.puzzle.question, @notches) }
   @shift.record(attempt)
   @screen = :revealing(attempt)
   keep()

@@ -30,7 +30,7 @@ view Playing() {
     :summary => <Summary shift={game.shift}/>
     :welcome => <Welcome/>
     :asking(round) => <Asking
-      key={round.lesson}
+      key={round.topic}
       round={round}
       notches={game.notches}
       ms_left={if game.shift.is_timed { game.ms_left } else { none }}
@@ -39,7 +39,7 @@ view Playing() {
       on.tick={game.tick(value)}
     />
     :revealing(attempt) => <Revealing
-      key={attempt.round.lesson}
+      key={attempt.round.topic}
       attempt={attempt}
       onward={if game.shift.is_over() { "See the day book" } else { "Next round" }}
       on.verdict={game.show_verdict()}

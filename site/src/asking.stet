@@ -9,7 +9,7 @@ import ./plane { Spot }
 import ./puzzle { latest_meeting, most_travel }
 import ./ratio { Ratio }
 import ./scene { Scene }
-import ./shift { Round, round_count }
+import ./shift { Round }
 import ./sound
 import ./wording
 
@@ -51,15 +51,15 @@ pub view Asking(
     <section class="ticket">
       <header>
         <hgroup>
-          <p class="eyebrow">"Round {round.number()} of {round_count}"</p>
-          <h2>{round.lesson.title}</h2>
+          <p class="eyebrow">{round.topic.place()}</p>
+          <h2>{round.topic.title()}</h2>
         </hgroup>
         if ms_left is some(left) {
           <Countdown seconds={round.puzzle.seconds()} ms_left={left} on.tick={on.tick(value)}/>
         }
       </header>
       <p class="prompt">{wording.prompt(@question)}</p>
-      <p class="tip">{round.lesson.tip}</p>
+      <p class="tip">{round.topic.tip()}</p>
       <div class="reminder"><Crib/></div>
       // The footer stays in view, so no answer has to be scrolled to while the clock runs.
       <footer>

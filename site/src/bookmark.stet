@@ -21,7 +21,7 @@ pub Bookmark is Json { is_saved = true }
 
 pub fn Bookmark.of(played: Shift, place: Place) -> Bookmark {
   guesses =
-    played.attempts.map(attempt => entry.notches_of(attempt.round.lesson.question, attempt.guess))
+    played.attempts.map(attempt => entry.notches_of(attempt.round.puzzle.question, attempt.guess))
   Bookmark { bench: played.bench, is_timed: played.is_timed, deal: played.deal, guesses, place }
 }
 

@@ -4,15 +4,21 @@ import ./blame { Slip }
 import ./generator
 import ./lessons { Lesson }
 import ./puzzle { Puzzle }
+import ./ratio { Ratio }
+import ./shift { Attempt, Round }
+import ./topic { drill_length }
 import ./trap
 
 const stage_counts: List<Int> = [2, 2, 3, 3, 4]
-pub const drill_length = stage_counts.size
 
 // Like benches, drills are numbered, so that each one that can be dealt can be tested.
 pub const last_drill = 9999
 
-pub type Drill { pub readonly slip: Slip, pub readonly puzzles: List<Puzzle> }
+pub type Drill {
+  pub readonly slip: Slip,
+  pub readonly puzzles: List<Puzzle>,
+  pub readonly attempts: List<Attempt> = [],
+}
   claim @puzzles.size == 5
   claim every i, it in @puzzles {
     it.question == :travel and it.machine.stages.size == [2, 2, 3, 3, 4][i]
@@ -25,6 +31,8 @@ pub type Drill { pub readonly slip: Slip, pub readonly puzzles: List<Puzzle> }
   }
   claim (any it in @puzzles { it.answer().top > 0 }) and any it in @puzzles { it.answer().top < 0 }
   claim @puzzles.count(has_belt) >= 2
+  claim @attempts.size <= 5
+  claim every i, it in @attempts { it.round.puzzle == @puzzles[i] }
 
 fn has_belt(puzzle: Puzzle) -> Bool { puzzle.machine.stages.any(stage => stage.link != :mesh) }
 
@@ -53,3 +61,18 @@ pub fn deal(slip: Slip, number: Int) -> Drill {
     if Drill.of(slip, puzzles) is some(dealt) { return dealt }
   }
 }
+
+pub fn Drill.is_over(self) -> Bool { @attempts.size == drill_length }
+
+pub fn Drill.next_round(self) -> Round? {
+  Round { topic: :drill(@slip, @attempts.size), puzzle: try @puzzles.get(@attempts.size) }
+}
+
+pub fn Drill.record(edit self, guess: Ratio) {
+  round = @next_round() else return
+  @attempts.push(Attempt { round, guess })
+}
+
+pub fn Drill.catches(self, attempt: Attempt) -> Bool { attempt.mark() == some(:slip(@slip)) }
+pub fn Drill.caught_count(self) -> Int { @attempts.count(it => @catches(it)) }
+pub fn Drill.right_count(self) -> Int { @attempts.count(it => it.mark() == some(:right)) }

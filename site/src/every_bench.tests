@@ -17,7 +17,7 @@ test "every machine of every bench keeps the rules" {
   (bench, lesson) = (each(1..=last_bench), each(Lesson.all))
   puzzle = generator.generate(bench, lesson)
   generator.check_follows_a_plan(puzzle, lesson)
-  readings.check_findings(Round { lesson, puzzle })
+  readings.check_findings(Round { topic: :lesson(lesson), puzzle })
   check_machine(puzzle)
 }
 

@@ -1,8 +1,10 @@
 // What the player is told about where their guess may have gone astray.
 import ./blame { Suspect }
+import ./drill { Drill }
 import ./ratio { Ratio }
 import ./shift { Attempt }
 import ./train { Stage }
+import ./trap
 import ./wording { fraction }
 
 // A good guess has no finding.
@@ -16,6 +18,15 @@ pub fn explain(attempt: Attempt) -> Text? {
   "You may have {slip_text(likeliest, puzzle.machine.stages)}."
     + " Read that way, it comes to {wording.amount(puzzle.question, likeliest.outcome)}."
     + other_stages_text(suspects)
+}
+
+// What a drill adds to the verdict. It says where a trap was, and not that the player fell into it.
+pub fn about_trap(drill: Drill, attempt: Attempt) -> Text {
+  if drill.catches(attempt) { return "Caught. That's the slip that you're drilling." }
+  first = trap.traps(attempt.round.puzzle.machine.stages, drill.slip).first()
+    else panic("every machine of a drill holds a trap")
+  "Not caught. There was a trap at stage {first.stage + 1},"
+    + " where this slip gives {wording.amount(:travel, first.outcome)}."
 }
 
 fn slip_text(suspect: Suspect, stages: [Stage]) -> Text {

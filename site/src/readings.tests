@@ -149,7 +149,7 @@ test "whatever the guess, the words describe a misreading that fits it, and the 
   seed: u16,
   lesson: Lesson,
 ) {
-  round = Round { lesson, puzzle: generate(seed, lesson) }
+  round = Round { topic: :lesson(lesson), puzzle: generate(seed, lesson) }
   readings = readings_of(lesson.question, round.puzzle.machine.stages)
   (least, most) = if lesson.question == :travel {
     (-dial_end, dial_end)

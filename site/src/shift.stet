@@ -6,6 +6,7 @@ import ./lessons { Lesson }
 import ./puzzle { Puzzle }
 import ./ratio { Ratio }
 import ./scoring { Grade, full_marks }
+import ./topic { Topic }
 
 pub const last_bench = 9999
 
@@ -15,13 +16,13 @@ pub type BenchNumber = Int where 1 <= it <= last_bench
 pub const round_count = Lesson.all.size
 pub const best_total = round_count * full_marks
 
-pub data Round { lesson: Lesson, puzzle: Puzzle }
+pub data Round { topic: Topic, puzzle: Puzzle }
 
 pub fn Round.of(bench: BenchNumber, lesson: Lesson) -> Round {
-  Round { lesson, puzzle: generator.generate(bench, lesson) }
+  Round { topic: :lesson(lesson), puzzle: generator.generate(bench, lesson) }
 }
 
-pub fn Round.number(self) -> Int { Int(@lesson) + 1 }
+pub fn Round.number(self) -> Int { @topic.number() }
 
 // The guess is none if the time ran out before one was made.
 pub data Attempt { round: Round, guess: Ratio? }
@@ -97,8 +98,10 @@ pub fn Shift.next_round(self) -> Round? { Round.of(@bench, try Lesson.all.get(@a
 
 // Only the next round's attempt is taken, so a guess can't be changed once the answer is known.
 pub fn Shift.record(edit self, attempt: Attempt) {
-  spec is_due = Int(attempt.round.lesson) == old @attempts.size
+  spec is_due = attempt.round.topic is :lesson(lesson) and Int(lesson) == old @attempts.size
   claim if is_due { @attempts == old @attempts + [attempt] } else { identical(self, old self) }
 
-  if Int(attempt.round.lesson) == @attempts.size { @attempts.push(attempt) }
+  if attempt.round.topic is :lesson(lesson) and Int(lesson) == @attempts.size {
+    @attempts.push(attempt)
+  }
 }

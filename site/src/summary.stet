@@ -20,7 +20,7 @@ fn line_for(attempt: Attempt) -> Line {
   suspect = attempt.suspects().first()
   Line {
     index: attempt.round.number() - 1,
-    title: "{attempt.round.number()}. {attempt.round.lesson.title}",
+    title: "{attempt.round.number()}. {attempt.round.topic.title()}",
     guess: attempt.guess.map(it => brief(question, it)) else "—",
     answer: brief(question, attempt.answer()),
     verdict: attempt.grade().title + (suspect.map(it => ", stage {it.stage + 1}?") else ""),

@@ -1,13 +1,13 @@
 // The top of the ticket while the machine runs, and afterward.
 import ./ratio { Ratio }
-import ./shift { Attempt, round_count }
+import ./shift { Attempt }
 import ./wording
 
 pub view Verdict(attempt: Attempt, is_judged: Bool, on.skip) {
   <header>
     <hgroup>
       <p class="eyebrow">
-        "Round {attempt.round.number()} of {round_count} · {attempt.round.lesson.title}"
+        "{attempt.round.topic.place()} · {attempt.round.topic.title()}"
       </p>
       <h2 class="verdict" aria-live="polite">
         if is_judged { {attempt.grade().title} } else { "The machine runs…" }

@@ -2,6 +2,7 @@ import storage
 import widgets/dialog
 import widgets/tooltips
 import ./asking { Asking }
+import ./drilling { Drilling }
 import ./game
 import ./masthead { Masthead }
 import ./revealing { Revealing }
@@ -17,9 +18,18 @@ live other_tabs = storage.watch(saved.shift_key, on.outside_change: game.give_wa
 
 view Page() {
   // Keys are heard out here, so that they work wherever the focus is.
-  <div class="workshop light" on.keydown={game.press(event)}>
+  <div
+    class="workshop light"
+    on.keydown={if study.drill is none { game.press(event) } else { study.press(event) }}
+  >
     <Masthead/>
-    if study.is_book_open { <SlipBook book={saved.slip_book}/> } else { <Playing/> }
+    if study.drill is some(drill) {
+      <Drilling drill={drill}/>
+    } else if study.is_book_open {
+      <SlipBook book={saved.slip_book}/>
+    } else {
+      <Playing/>
+    }
     <dialog.ConfirmDialog/>
     <tooltips.Tooltips/>
   </div>

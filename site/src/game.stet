@@ -156,3 +156,6 @@ pub fn leave() {
   @screen = :welcome
   keep()
 }
+
+// Goes to the first screen, and leaves the shift to be gone on with.
+pub fn step_aside() { @screen = :welcome }

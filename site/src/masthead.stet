@@ -3,8 +3,9 @@ import icons { Icon }
 import ./game
 import ./leaving { LeaveQuestion }
 import ./saved
-import ./shift { round_count }
+import ./shift { Attempt, round_count }
 import ./study
+import ./topic { drill_length }
 
 pub view Masthead() {
   live sound_label = if saved.is_muted { "Turn the sound on" } else { "Turn the sound off" }
@@ -13,14 +14,18 @@ pub view Masthead() {
   // the Enter which follows it turns the crank.
   fn press(event: KeyEvent) {
     if event.key == "Enter" { event.stop_propagation() }
-    if event.key.starts_with("Arrow") and game.screen is :asking(_) { Window.focus("round") }
+    is_asking = game.screen is :asking(_) or study.is_asking
+    if event.key.starts_with("Arrow") and is_asking { Window.focus("round") }
   }
 
   <header on.keydown={press(event)}>
     <h1>"Where the Chalk Marks Meet"</h1>
-    if game.screen is not :welcome and not study.is_book_open {
-      <Progress/>
-      <HouseButton/>
+    if study.drill is some(drill) {
+      <Progress judged={drill.attempts[..study.judged_count]} rounds={drill_length}/>
+      <HouseButton on.press={study.leave_drill()}/>
+    } else if game.screen is not :welcome and not study.is_book_open {
+      <Progress judged={game.shift.attempts[..game.judged_count]} rounds={round_count}/>
+      <LeaveShift/>
     }
     <button
       class="ghost icon"
@@ -34,7 +39,7 @@ pub view Masthead() {
 }
 
 // Its question goes when the shift does, as when another tab takes it.
-view HouseButton() {
+view LeaveShift() {
   var is_asking = false
 
   fn ask_to_leave() {
@@ -42,14 +47,7 @@ view HouseButton() {
     if has_progress { @is_asking = true } else { game.leave() }
   }
 
-  <button
-    class="ghost icon"
-    aria-label="Back to the start"
-    data-tip="Back to the start"
-    on.click={ask_to_leave()}
-  >
-    <Icon name={icons.house}/>
-  </button>
+  <HouseButton on.press={ask_to_leave()}/>
   if @is_asking {
     <LeaveQuestion
       is_over={game.shift.is_over()}
@@ -59,20 +57,29 @@ view HouseButton() {
   }
 }
 
-// A round isn't counted here until its machine has run, so that the verdict isn't given away.
-view Progress() {
-  live judged = game.shift.attempts[..game.judged_count]
+view HouseButton(on.press) {
+  <button
+    class="ghost icon"
+    aria-label="Back to the start"
+    data-tip="Back to the start"
+    on.click={on.press()}
+  >
+    <Icon name={icons.house}/>
+  </button>
+}
 
+// A round isn't counted here until its machine has run, so that the verdict isn't given away.
+view Progress(judged: List<Attempt>, rounds: Int) {
   <div class="progress">
     <div class="pips" aria-hidden="true">
-      for i in 0..round_count {
-        if @judged.get(i) is some(attempt) {
+      for i in 0..rounds {
+        if judged.get(i) is some(attempt) {
           <span class="pip {if attempt.points() == 0 { "no_points" } else { attempt.grade().name }}"></span>
         } else {
           <span class="pip due"></span>
         }
       }
     </div>
-    <p class="score">{@judged.sum(attempt => attempt.points()).with_noun("point", "points")}</p>
+    <p class="score">{judged.sum(attempt => attempt.points()).with_noun("point", "points")}</p>
   </div>
 }

@@ -1,10 +1,12 @@
-.finding {
+.finding, .trap-line {
   padding: 0.5rem 0.7rem;
   border-left: 3px solid var(--red-ink);
   background: rgb(200 60 30 / 0.08);
   font-size: 0.98rem;
   line-height: 1.32;
 }
+
+.trap-line { border-color: var(--faded-ink); background: rgb(102 85 63 / 0.1); }
 
 .by-hand { --thumb-color: var(--chalk); --track-color: rgb(255 255 255 / 0.3); }
 .by-hand :is(span, button) { flex: none; }

@@ -26,8 +26,8 @@ fn run_ms(attempt: Attempt) -> F64 {
   F64(2200 + 400 * attempt.round.puzzle.machine.stages.size + 400 * crank_turns(attempt))
 }
 
-// `onward` names the button that leaves this screen.
-pub view Revealing(attempt: Attempt, onward: Str, on.verdict, on.leave) {
+// `onward` names the button that leaves this screen, and any `remark` comes with the verdict.
+pub view Revealing(attempt: Attempt, onward: Str, remark: Text? = none, on.verdict, on.leave) {
   var step = 0
   var is_judged = false
   var is_focus_on_slate = false
@@ -102,6 +102,7 @@ pub view Revealing(attempt: Attempt, onward: Str, on.verdict, on.leave) {
     <section class="ticket">
       <Verdict attempt={attempt} is_judged={@is_judged} on.skip={stop_at(@last_step)}/>
       <Figures attempt={attempt} cranked={@cranked} is_judged={@is_judged}/>
+      if @is_judged and remark is some(words) { <p class="trap-line">{words}</p> }
       if @is_judged and finding.explain(attempt) is some(words) { <p class="finding">{words}</p> }
       if attempt.round.puzzle.question == :meeting {
         <Timeline attempt={attempt} cranked={@cranked}/>

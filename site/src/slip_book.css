@@ -12,7 +12,7 @@ li { margin: 0; }
 
 .slips li {
   display: grid;
-  grid-template-columns: 5.2rem minmax(0, 1fr);
+  grid-template-columns: 5.2rem minmax(0, 1fr) auto;
   gap: 0.1rem 0.8rem;
   align-items: center;
   padding: 0.55rem 0.5rem;
@@ -25,3 +25,10 @@ li { margin: 0; }
 h3 { font-size: 1.12rem; font-weight: 600; }
 .count { display: inline-block; min-width: 1.7em; margin-left: 0.2rem; border-radius: 1em; background: var(--ink); color: var(--paper); font-size: 0.9rem; text-align: center; }
 .usual .count { background: var(--red-ink); }
+.drill { grid-area: 1 / 3 / span 2; }
+
+@media (max-width: 40rem) {
+  .slips li { grid-template-columns: 3.6rem minmax(0, 1fr) auto; gap: 0.2rem 0.6rem; padding-inline: 0.3rem; }
+  .slips :global(.slip-sketch), .drill { grid-row: 1; }
+  .advice { grid-column: 1 / -1; }
+}

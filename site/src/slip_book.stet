@@ -52,5 +52,8 @@ view Entry(slip: Slip, book: Book) {
       <h3>"{slip.title} "<span class="count">"{book.count(:slip(slip))}"</span></h3>
     </hgroup>
     <p class="advice">{slip.advice}</p>
+    <button class="drill" aria-label="Drill: {slip.title}" on.click={study.start_drill(slip)}>
+      "Drill"
+    </button>
   </li>
 }

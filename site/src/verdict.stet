@@ -6,9 +6,7 @@ import ./wording
 pub view Verdict(attempt: Attempt, is_judged: Bool, on.skip) {
   <header>
     <hgroup>
-      <p class="eyebrow">
-        "{attempt.round.topic.place()} · {attempt.round.topic.title()}"
-      </p>
+      <p class="eyebrow">"{attempt.round.topic.place()} · {attempt.round.topic.title()}"</p>
       <h2 class="verdict" aria-live="polite">
         if is_judged { {attempt.grade().title} } else { "The machine runs…" }
       </h2>

@@ -4,6 +4,7 @@ import ./blame { Slip, misreadings }
 import ./puzzle { Question }
 import ./ratio { Ratio }
 import ./scoring { is_close }
+import ./topic { drill_length }
 import ./train { Stage }
 
 const guesses_kept = 50
@@ -33,8 +34,14 @@ pub fn mark(question: Question, stages: [Stage], guess: Ratio) -> Mark {
   if fitting.all(it => it.slip == first.slip) { :slip(first.slip) } else { :other_miss }
 }
 
-// The oldest mark comes first.
-pub type Book { pub readonly marks: List<Mark> = [] }
+// How many of a drill's guesses were right.
+pub type RightCount = Int where 0 <= it <= drill_length
+
+// The oldest mark comes first. `drilled` has each slip's last finished drill.
+pub type Book {
+  pub readonly marks: List<Mark> = [],
+  pub readonly drilled: Map<Slip, RightCount> = Map(),
+}
   claim @marks.size <= guesses_kept
 
 pub Book is Json
@@ -44,9 +51,19 @@ pub fn Book.new() -> Book { Book {} }
 pub fn Book.enter(edit self, latest: Mark) {
   spec before = old @marks
   claim @marks == (if before.size < 50 { before[..] } else { before[1..] }) + [latest]
+  claim identical(@drilled, old @drilled)
 
   if @marks.size == guesses_kept { _ = @marks.remove(0) }
   @marks.push(latest)
+}
+
+pub fn Book.note_drill(edit self, slip: Slip, right: RightCount) {
+  claim @marks == old @marks
+  claim every other: Slip {
+    @drilled.get(other) == if other == slip { some(right) } else { (old @drilled).get(other) }
+  }
+
+  @drilled[slip] = right
 }
 
 pub fn Book.count(self, wanted: Mark) -> Int { @marks.count(it => it == wanted) }

@@ -50,3 +50,12 @@ test "a usual slip needs three, and more than any other slip" {
   expect book.usual_slip() == if usual { some(Slip.skipped) } else { none }
   expect book.ranked()[0] == if skipped > upside_down { Slip.skipped } else { Slip.upside_down }
 }
+
+// Browsers hold texts like this one, so it has to go on being read.
+const sample = `{"marks":["right",{"slip":"wrong_way"},"other_miss"],"drilled":[["missed_axle",2]]}`
+
+test "a saved text gives its book" {
+  var book = book_of([:right, :slip(:wrong_way), :other_miss])
+  book.note_drill(:missed_axle, 2)
+  expect json.encode(book) == sample and json.try_decode<Book>(sample) == book
+}

@@ -1,6 +1,7 @@
 // Five travels, each with a trap for the one slip that's being worked on.
 import random
 import ./blame { Slip }
+import ./book { RightCount }
 import ./generator
 import ./lessons { Lesson }
 import ./puzzle { Puzzle }
@@ -77,4 +78,4 @@ pub fn Drill.catches(self, attempt: Attempt) -> Bool { attempt.mark() == some(:s
 pub fn Drill.caught_count(self) -> Int { @attempts.count(it => @catches(it)) }
 
 // In Stet 56, a page takes `it.mark() == some(:right)` to be false, so this has to be a pattern.
-pub fn Drill.right_count(self) -> Int { @attempts.count(it => it.mark() is some(:right)) }
+pub fn Drill.right_count(self) -> RightCount { @attempts.count(it => it.mark() is some(:right)) }

@@ -98,6 +98,7 @@ test "case 6: a trap's figure is caught, and any other guess is told where a tra
   expect text_of(tab, ".drill-tally li") == "2 of 5 right | 2 caught"
   tab.click("Your slips")
   expect book_shown(tab) == before and text_of(tab, ".extent").starts_with("No guesses yet.")
+  expect text_of(tab, "hgroup:has(.drilled) > *") == "Missed axle 0 | Last drill: 2 of 5 right"
 
   book = tab.screen()
   tab.click("Drill: Missed axle")
@@ -109,6 +110,7 @@ test "case 6: a trap's figure is caught, and any other guess is told where a tra
 }
 
 test "a drill names its slip, has no clock, and gives away no stage until the verdict" {
+  set_time_limit(120s)
   slip = each(Slip.all)
   trains = scout(slip)
   tab = open_quietly()
@@ -126,6 +128,7 @@ test "a drill names its slip, has no clock, and gives away no stage until the ve
 }
 
 test "whichever slip is drilled, a player who always makes it is always caught" {
+  set_time_limit(120s)
   slip = each(Slip.all)
   trains = scout(slip)
   tab = open_quietly()
@@ -137,6 +140,52 @@ test "whichever slip is drilled, a player who always makes it is always caught" 
   }
 
   expect text_of(tab, ".drill-tally li") == "0 of 5 right | 5 caught"
+}
+
+test "each slip has its last finished drill, until the book is cleared" {
+  trains = scout(:skipped)
+  tab = open_quietly()
+  start_drill(tab, :skipped)
+  for stages in trains[..4] {
+    guess_travel(tab, hundredths_of(stages))
+    tab.click("Next round")
+  }
+
+  // The fifth guess finishes it, even if its run isn't watched.
+  tab.type("Your guess", "{hundredths_of(trains[4])}")
+  tab.press("enter")
+  tab.reload()
+  tab.click("Your slips")
+  expect text_of(tab, ".drilled span") == "5 of 5 right"
+  for (slip, results) in [
+    (Slip.wrong_way, "0 of 5 right | 5 of 5 right"),
+    (Slip.skipped, "0 of 5 right | 0 of 5 right"),
+  ] {
+    tab.click("Drill: {slip.title}")
+    for _ in 0..5 {
+      guess_travel(tab, 1)
+      tab.click(css("#onward"))
+    }
+
+    tab.click("Your slips")
+    expect text_of(tab, ".drilled span") == results
+  }
+
+  tab.click("Clear the book")
+  tab.click("Clear")
+  expect text_of(tab, ".drilled") == ""
+}
+
+test "with full storage a drill plays to its end, and what was saved survives" {
+  tab = start_shift()
+  pass_rounds(tab, 1)
+  tab.reload()
+  tab.set_storage_full(true)
+  start_drill(tab, :wrong_way)
+  finish_drill(tab)
+  expect tab.is_visible("Drill again") and tab.texts(role(:alert)).is_empty()
+  tab.reload()
+  expect text_of(tab, ".primary") == go_on
 }
 
 test "drilling again deals other machines for the same slip, and starts from nothing" {

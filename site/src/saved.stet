@@ -3,6 +3,7 @@ import json { Json }
 import storage
 import ./book { Book, Mark }
 import ./bookmark { Bookmark }
+import ./drill { Drill }
 import ./shift { Shift }
 
 data Kept { best_total: Int? = none, is_muted: Bool = false }
@@ -63,6 +64,10 @@ pub live slip_book = @kept_book.value
 pub fn read_book_again() { @kept_book.read_again() }
 
 pub fn enter_in_book(mark: Mark) { @kept_book.change(it => it.enter(mark)) }
+
+pub fn note_drill(finished: Drill) {
+  @kept_book.change(it => it.note_drill(finished.slip, finished.right_count()))
+}
 
 pub fn clear_book() {
   @kept_book.set(Book())

@@ -25,6 +25,7 @@ li { margin: 0; }
 h3 { font-size: 1.12rem; font-weight: 600; }
 .count { display: inline-block; min-width: 1.7em; margin-left: 0.2rem; border-radius: 1em; background: var(--ink); color: var(--paper); font-size: 0.9rem; text-align: center; }
 .usual .count { background: var(--red-ink); }
+.drilled { color: var(--blue-ink); font-size: 0.9rem; }
 .drill { grid-area: 1 / 3 / span 2; }
 
 @media (max-width: 40rem) {

@@ -5,6 +5,7 @@ import ./book { Book }
 import ./game
 import ./slip_sketch { SlipSketch }
 import ./study
+import ./topic { drill_length }
 
 pub view SlipBook(book: Book) {
   <main>
@@ -50,6 +51,9 @@ view Entry(slip: Slip, book: Book) {
     <hgroup>
       if @is_usual { <p class="eyebrow">"Your usual slip"</p> }
       <h3>"{slip.title} "<span class="count">"{book.count(:slip(slip))}"</span></h3>
+      if book.drilled.get(slip) is some(right) {
+        <p class="drilled">"Last drill: "<span>"{right} of {drill_length} right"</span></p>
+      }
     </hgroup>
     <p class="advice">{slip.advice}</p>
     <button class="drill" aria-label="Drill: {slip.title}" on.click={study.start_drill(slip)}>

@@ -178,7 +178,14 @@ test "a book that can't be read starts empty, and the rest survives" {
   tab.store(
     :unsent,
     book_key,
-    each("", `{"marks":`, "null", `{"marks":["wrong"]}`, `{"marks":[` + too_many + "]}"),
+    each(
+      "",
+      `{"marks":`,
+      "null",
+      `{"marks":["wrong"]}`,
+      `{"marks":["right"],"drilled":[["skipped",6]]}`,
+      `{"marks":[` + too_many + "]}",
+    ),
   )
 
   tab.visit("/?bench=42")
@@ -199,6 +206,16 @@ test "with full storage the game plays on, and the book keeps what it had" {
   give(tab, 2, [-125])
   expect text_of(tab, ".eyebrow") == "Round 3 of 10" and tab.texts(role(:alert)).is_empty()
   expect book_after_reload(tab) == empty_book.replace("0 right", "1 right")
+}
+
+test "a guess that found no room is entered once when there's room again" {
+  tab = start_shift()
+  give(tab, 1, [-67])
+  tab.set_storage_full(true)
+  give(tab, 2, [-125])
+  tab.set_storage_full(false)
+  give(tab, 3, [150])
+  expect book_after_reload(tab).starts_with("1 right | 1 other miss | Wrong direction 1 | ")
 }
 
 test "an Enter that's held down on the way back from the book starts nothing" {

@@ -75,6 +75,7 @@ pub fn answer() {
   guess = entry.guess_of(:travel, @notches) else return
   if edit @drill is some(playing) { playing.record(guess) }
   @step = :revealing(Attempt { round, guess })
+  if @drill is some(played) and played.is_over() { saved.note_drill(played) }
 }
 
 pub fn show_verdict() { @judged_count = @drill?.attempts.size else 0 }

@@ -209,7 +209,8 @@ main input[type="range"]::-moz-range-thumb {
   :root { --ticket-padding: 0.75rem; --font-size: 16px; }
   .workshop { gap: 0.4rem; padding: 0.4rem 0.5rem 0.5rem; }
   /* The slate gives way on a short phone, to leave the ticket room for a question and its answers. */
-  main { grid-template: min(86vw, 44dvh, max(100dvh - 21.5rem, 11rem)) minmax(0, 1fr) / minmax(0, 1fr); gap: 0.6rem; }
+  :root { --slate-height: min(86vw, 44dvh, max(100dvh - 21.5rem, 11rem)); }
+  main { grid-template: var(--slate-height) minmax(0, 1fr) / minmax(0, 1fr); gap: 0.6rem; }
   .slate { border-width: 5px; }
   .slate::after { display: none; }
   .ledge { height: 2.1rem; padding: 0 0.6rem; font-size: 0.85rem; }

@@ -58,10 +58,18 @@ footer { gap: 0.85rem; }
 
 @media (max-height: 42rem) and (orientation: portrait), (max-height: 26rem) {
   .prompt { font-size: 0.92rem; line-height: 1.25; }
+  .tip { font-size: 0.88rem; line-height: 1.2; }
   .readout { font-size: 1.1rem; line-height: 1.1; }
   .turn-picker { gap: 0.25rem; }
   .turn-picker label { height: 2rem; }
   footer { gap: 0.3rem; }
+}
+
+/* Where it can spare a little, the slate gives way so that the tip shows whole. */
+@media (max-width: 52rem) and (min-height: 38rem) and (orientation: portrait) {
+  main { display: flex; flex-direction: column; }
+  .slate { flex: 0 100000 var(--slate-height); min-height: 13rem; }
+  .ticket { flex: auto; }
 }
 
 /* The crib is only shown where there's room to spare. */

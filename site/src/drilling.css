@@ -4,3 +4,7 @@ main.ending { grid-template: minmax(0, auto) / minmax(0, 24rem); place-content: 
 li { margin: 0; }
 strong { font-size: 2rem; line-height: 1; }
 .advice { color: var(--faded-ink); font-style: italic; }
+
+@media (max-height: 26rem) {
+  .ending :global(.slip-sketch) { display: none; }
+}

@@ -116,7 +116,7 @@ test "a drill names its slip, has no clock, and gives away no stage until the ve
   tab = open_quietly()
   start_drill(tab, slip)
   wait(1m)
-  expect text_of(tab, ".eyebrow, h2, .tip") == "Drill 1 of 5 | {slip.title} | {slip.advice}"
+  expect text_of(tab, ".eyebrow, h2, .tip") == "Round 1 of 5 | Drill: {slip.title} | {slip.advice}"
   expect tab.count(css(".countdown, .callout, .ledger")) == 0 and tab.count(css(".pip.due")) == 5
   expect tab.is_disabled("Turn the crank") and not tab.screen().contains("stage ")
   tab.type("Your guess", "{hundredths_of(trains[0])}")
@@ -195,7 +195,7 @@ test "drilling again deals other machines for the same slip, and starts from not
   finish_drill(tab)
   tab.click("Drill again")
   expect text_of(tab, ".score, .eyebrow, h2, .readout")
-    == "0 points | Drill 1 of 5 | Stage skipped | No guess yet"
+    == "0 points | Round 1 of 5 | Drill: Stage skipped | No guess yet"
   expect tab.attribute(css(".bench"), "viewBox") != first
 }
 
@@ -255,7 +255,7 @@ test "a drill and a shift in another tab go on side by side" {
     drilling.press("down")
     pass_rounds(playing, 1)
     wait(1s)
-    expect text_of(drilling, ".eyebrow") == "Drill {round} of 5"
+    expect text_of(drilling, ".eyebrow") == "Round {round} of 5"
     expect text_of(drilling, ".readout") == "0.25 turns counterclockwise"
     guess_travel(drilling, 25)
     drilling.click("Next round")
@@ -271,7 +271,7 @@ test "a drill can be reached, played and left by the keyboard alone" {
   tab = open_quietly()
   for key in ["tab", "tab", "enter", "tab", "tab", "tab", "enter"] { tab.press(key) }
   for round in 1..=5 {
-    expect text_of(tab, ".eyebrow, h2") == "Drill {round} of 5 | Reversed ratio"
+    expect text_of(tab, ".eyebrow, h2") == "Round {round} of 5 | Drill: Reversed ratio"
 
     // An arrow brings the focus back from the masthead.
     for key in ["shift+tab", "up", "right", "enter"] { tab.press(key) }

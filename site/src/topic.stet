@@ -16,14 +16,14 @@ pub fn Topic.number(self) -> Int {
 pub fn Topic.place(self) -> Text {
   match self {
     :lesson(_) => "Round {@number()} of {Lesson.all.size}"
-    :drill(_, _) => "Drill {@number()} of {drill_length}"
+    :drill(_, _) => "Round {@number()} of {drill_length}"
   }
 }
 
-pub fn Topic.title(self) -> Str {
+pub fn Topic.title(self) -> Text {
   match self {
     :lesson(lesson) => lesson.title
-    :drill(slip, _) => slip.title
+    :drill(slip, _) => "Drill: {slip.title}"
   }
 }
 

@@ -14,6 +14,9 @@ import ./welcome { Welcome }
 
 claim before saved.clear_book() { dialog.confirm returned true }
 
+// Going on with a shift, or looking back at a round, shows a guess again without giving it.
+claim never uses saved.enter_in_book except [game.answer]
+
 live other_tabs = storage.watch(saved.shift_key, on.outside_change: game.give_way_to_other_tabs())
 
 view Page() {

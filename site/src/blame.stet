@@ -95,6 +95,10 @@ pub fn misreadings(question: Question, stages: [Stage]) -> List<Suspect> {
       and it.outcome == question.answer(misread(stages, it.stage, it.slip))
   }
 
+  claim every it in result {
+    it.outcome == question.answer(stages) or accounts_for(question, stages, it)
+  }
+
   claim every index in 0..stages.size {
     every slip: Slip {
       any it in result { it.stage == index and it.slip == slip }

@@ -283,3 +283,11 @@ test "a drill can be reached, played and left by the keyboard alone" {
   for key in ["tab", "tab", "enter", "tab", "enter"] { tab.press(key) }
   expect tab.is_focused("Start a shift")
 }
+
+test "nothing that's pressed at random in a drill breaks the page" {
+  set_time_limit(120s)
+  tab = open_quietly()
+  start_drill(tab, :upside_down)
+  pass_rounds(tab, 3)
+  tab.run_random_steps(40)
+}

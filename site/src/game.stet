@@ -66,8 +66,8 @@ pub fn resume() {
 }
 
 // Whatever moves the shift on has to call this, so that the move is saved before it's drawn. If
-// another tab has the shift by now, the move comes to nothing.
-fn keep() {
+// another tab has the shift by now, the move comes to nothing, and this returns false.
+fn keep() -> ignorable Bool {
   place: Place? = match @screen {
     :welcome => none
     :asking(_) => :asking(@notches, clock.to_keep(@ms_left))
@@ -75,7 +75,9 @@ fn keep() {
     :summary => :summary
   }
 
-  if not saved.keep_shift(place.map(it => Bookmark.of(@shift, it))) { @screen = :welcome }
+  if saved.keep_shift(place.map(it => Bookmark.of(@shift, it))) { return true }
+  @screen = :welcome
+  false
 }
 
 // The shift belongs to the tab that last changed it.
@@ -133,10 +135,7 @@ pub fn answer() {
   attempt = Attempt { round, guess: entry.guess_of(round.puzzle.question, @notches) }
   @shift.record(attempt)
   @screen = :revealing(attempt)
-  keep()
-
-  // If another tab has the shift by now, this guess was never given.
-  if @screen is not :revealing(_) { return }
+  if not keep() { return }
   if attempt.mark() is some(mark) { saved.enter_in_book(mark) }
   if @shift.is_over() { finish() }
 }

@@ -47,6 +47,8 @@ pub action ask_to_clear() {
 }
 
 pub fn start_drill(slip: Slip) {
+  claim never uses Storage.set
+
   // Any drill may come next but the last one.
   @drill_number = 1 + (@drill_number + Random.below(last_drill - 1)) % last_drill
   @drill = deal(slip, @drill_number)
@@ -55,6 +57,8 @@ pub fn start_drill(slip: Slip) {
 }
 
 pub fn go_on() {
+  claim never uses Storage.set
+
   @notches = 0
   @step = if @drill?.next_round() is some(round) { :asking(round) } else { :ended }
 }
@@ -62,6 +66,8 @@ pub fn go_on() {
 pub fn set_notches(chosen: Int) { @notches = chosen }
 
 pub fn press(event: KeyEvent) {
+  claim never uses Storage.set except [saved.note_drill]
+
   if not @is_asking { return }
   move = keys.take_move(event, :travel, @notches) else return
   match move {
@@ -71,6 +77,9 @@ pub fn press(event: KeyEvent) {
 }
 
 pub fn answer() {
+  // A drill saves nothing but its result.
+  claim never uses Storage.set except [saved.note_drill]
+
   :asking(round) = @step else return
   guess = entry.guess_of(:travel, @notches) else return
   if edit @drill is some(playing) { playing.record(guess) }
@@ -81,6 +90,8 @@ pub fn answer() {
 pub fn show_verdict() { @judged_count = @drill?.attempts.size else 0 }
 
 pub fn leave_drill() {
+  claim never uses Storage.set
+
   @drill = none
   @is_book_open = false
   game.step_aside()

@@ -14,6 +14,7 @@ pub fn nearest_guess(travel: Ratio) -> Ratio {
   claim 100 % result.bottom == 0
   claim 200 * (result.top * travel.bottom - travel.top * result.bottom).abs()
     <= result.bottom * travel.bottom
+  claim if 4 * travel.top.abs() >= travel.bottom { scoring.is_close(result, travel) }
 
   notches = (2 * notches_per_turn * travel.top.abs() + travel.bottom) / (2 * travel.bottom)
   Ratio(if travel.top < 0 { -notches } else { notches }, notches_per_turn)
@@ -34,12 +35,24 @@ pub fn traps(stages: [Stage], slip: Slip) -> List<Suspect> {
   require stages.size > 0
   claim every it in result { is_trap(stages, slip, it) }
 
-  blame.misreadings(:travel, stages).filter(it => {
-    (size, guess) = (it.outcome.abs(), nearest_guess(it.outcome))
-    it.slip == slip
-      and Ratio(1, 4).is_at_most(size)
-      and size.is_at_most(Ratio(most_travel))
-      and scoring.points(guess, train.travel(stages)) <= most_points
-      and book.mark(:travel, stages, guess) == :slip(slip)
-  })
+  var found = List<Suspect>()
+  for it in blame.misreadings(:travel, stages) {
+    if it.slip == slip and is_costly_and_plain(stages, it) { found.push(it) }
+  }
+
+  found
+}
+
+// Whether its figure is on the dial, loses half the points, and could come from no other slip.
+fn is_costly_and_plain(stages: [Stage], misreading: Suspect) -> Bool {
+  require stages.size > 0
+  spec figure = misreading.outcome
+  claim if result { figure.bottom <= 4 * figure.top.abs() <= 12 * figure.bottom }
+  claim if result { figure != train.travel(stages) }
+
+  (size, guess) = (misreading.outcome.abs(), nearest_guess(misreading.outcome))
+  Ratio(1, 4).is_at_most(size)
+    and size.is_at_most(Ratio(most_travel))
+    and scoring.points(guess, train.travel(stages)) <= most_points
+    and book.mark(:travel, stages, guess) == :slip(misreading.slip)
 }

@@ -37,6 +37,7 @@ test "a trap's figure is caught, the answer is right, and a wild guess is neithe
     if i % 2 == 0 {
       expect told.starts_with("Caught.")
     } else {
+      expect told.starts_with(if i == 1 { "Not caught. There was" } else { "There was" })
       expect told.ends_with(
         "stage {stage}, where this slip gives {wording.amount(:travel, figure)}."
       )

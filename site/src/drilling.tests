@@ -71,13 +71,19 @@ fn hundredths_of(stages: [Stage]) -> Int {
   (100.0 * train.travel(stages).to_float()).round().to_int() else panic("it's on the dial")
 }
 
+fn trap_text(stages: [Stage], slip: Slip) -> Text {
+  (stage, figure) = readings.traps_for(stages, slip)[0]
+  amount = wording.amount(:travel, Ratio(figure, 100))
+  "There was a trap at stage {stage}, where this slip gives {amount}."
+}
+
 test "case 6: a trap's figure is caught, and any other guess is told where a trap was" {
   tab = open_quietly()
   tab.click("Your slips")
   before = book_shown(tab)
   tab.click("Drill: Missed axle")
   for i, stages in scout(:missed_axle) {
-    (stage, figure) = readings.traps_for(stages, :missed_axle)[0]
+    (_, figure) = readings.traps_for(stages, :missed_axle)[0]
     answer = hundredths_of(stages)
     guess_travel(tab, [answer, answer, figure, figure, -answer][i])
     expect tab.count(css(".ledger .stage")) == [2, 2, 3, 3, 4][i]
@@ -85,9 +91,8 @@ test "case 6: a trap's figure is caught, and any other guess is told where a tra
       expect text_of(tab, ".trap-line") == "Caught. That's the slip that you're drilling."
       expect text_of(tab, ".finding").starts_with("You may have overlooked the shared axle")
     } else {
-      amount = wording.amount(:travel, Ratio(figure, 100))
-      expect text_of(tab, ".trap-line")
-        == "Not caught. There was a trap at stage {stage}, where this slip gives {amount}."
+      told = trap_text(stages, :missed_axle)
+      expect text_of(tab, ".trap-line") == if i < 2 { "Not caught. {told}" } else { told }
     }
 
     expect (text_of(tab, ".verdict") == "Spot on") == (i < 2)
@@ -107,6 +112,26 @@ test "case 6: a trap's figure is caught, and any other guess is told where a tra
   expect text_of(tab, ".primary") == "Start a shift"
   tab.click("Your slips")
   expect tab.screen() == book
+}
+
+test "only a right guess is told that it wasn't caught" {
+  trains = scout(:wrong_way)
+  tab = open_quietly()
+  start_drill(tab, :wrong_way)
+  for i, stages in trains {
+    (answer, told) = (hundredths_of(stages), trap_text(stages, :wrong_way))
+    (guess, verdict, line) = [
+      (answer, "Spot on", "Not caught. {told}"),
+      (-answer, "The wrong way", "Caught. That's the slip that you're drilling."),
+      (if answer > 0 { -5 } else { 5 }, "The wrong way", told),
+      (answer * 108 / 100, "Close", "Not caught. {told}"),
+      (answer * 85 / 100, "Too few turns", told),
+    ][i]
+
+    guess_travel(tab, guess)
+    expect text_of(tab, ".verdict") == verdict and text_of(tab, ".trap-line") == line
+    tab.click(css("#onward"))
+  }
 }
 
 test "a drill names its slip, has no clock, and gives away no stage until the verdict" {

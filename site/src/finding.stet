@@ -25,7 +25,10 @@ pub fn about_trap(drill: Drill, attempt: Attempt) -> Text {
   if drill.catches(attempt) { return "Caught. That's the slip that you're drilling." }
   first = trap.traps(attempt.round.puzzle.machine.stages, drill.slip).first()
     else panic("every machine of a drill holds a trap")
-  "Not caught. There was a trap at stage {first.stage + 1},"
+
+  // After a miss, "Not caught." would read as praise.
+  praise = if attempt.mark() is some(:right) { "Not caught. " } else { "" }
+  "{praise}There was a trap at stage {first.stage + 1},"
     + " where this slip gives {wording.amount(:travel, first.outcome)}."
 }
 

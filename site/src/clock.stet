@@ -5,6 +5,11 @@ pub const tick_ms = 100
 // A longer gap between two ticks means that the tab was asleep.
 const longest_tick_ms = 5 * tick_ms
 
+pub const most_carried = 5
+
+// What one round can pass on to the next.
+pub type SpareSeconds = Int where 0 <= it <= most_carried
+
 pub fn after_tick(left: Int, gap: Int) -> Int {
   claim if left >= 0 and gap >= 0 { 0 <= result <= left }
 

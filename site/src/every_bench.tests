@@ -18,7 +18,9 @@ test "every machine of every bench keeps the rules" {
   puzzle = generator.generate(bench, lesson)
   generator.check_follows_a_plan(puzzle, lesson)
   readings.check_findings(Round { topic: :lesson(lesson), puzzle })
-  check_machine(puzzle)
+
+  // Its clock is given all that a quick guess can carry into it.
+  check_machine(puzzle, shift.after_first_guess(12_000).seconds_for(puzzle))
 }
 
 test "every machine of every drill keeps the rules, and holds a trap" {
@@ -28,11 +30,11 @@ test "every machine of every drill keeps the rules, and holds a trap" {
     generator.check_could_be_a_shifts_travel(puzzle)
     expect not readings.traps_for(puzzle.machine.stages, slip).is_empty()
     readings.check_traps(puzzle.machine.stages, slip)
-    check_machine(puzzle)
+    check_machine(puzzle, puzzle.seconds())
   }
 }
 
-fn check_machine(puzzle: Puzzle) {
+fn check_machine(puzzle: Puzzle, seconds: Int) {
   expect puzzle.machine.stages != generator.showpiece.machine.stages
   entry.check_full_marks_can_be_won(puzzle)
 
@@ -42,7 +44,7 @@ fn check_machine(puzzle: Puzzle) {
   for turns in [0.0, 0.013, 0.377, 1.0] { scene.check_teeth_face_gaps(drawn, turns) }
   scene.check_wheels_are_clear(drawn)
   scene.check_belts_are_clear(drawn)
-  scene.check_too_many_teeth_to_count(drawn, puzzle.seconds())
+  scene.check_too_many_teeth_to_count(drawn, seconds)
   match puzzle.question {
     :travel => scene.check_chalk_travels(drawn, puzzle.answer())
     :meeting => scene.check_marks_meet(drawn, puzzle.answer())

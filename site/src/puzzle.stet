@@ -50,6 +50,15 @@ pub fn Puzzle.answer(self) -> Ratio {
 
 pub fn Puzzle.seconds(self) -> Int { seconds_for(@question, @machine.stages) }
 
+pub spec fn Puzzle.can_be_counted_in(self, seconds: Int) -> Bool {
+  tooth_count(@machine.stages) <= 4 * seconds
+}
+
+// How many seconds can be added to its own, and still leave too little time to count.
+pub fn Puzzle.most_extra_seconds(self) -> Int {
+  (tooth_count(@machine.stages) - 1) / teeth_per_second - @seconds()
+}
+
 pub fn is_fair(question: Question, stages: [Stage]) -> Bool {
   last = stages.last() else return false
   (question == :travel or last.link == :mesh)

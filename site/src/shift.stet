@@ -1,6 +1,7 @@
 // One game: a round of each lesson, in order.
 import ./blame { Suspect }
 import ./book { Mark }
+import ./clock { SpareSeconds, most_carried }
 import ./generator
 import ./lessons { Lesson }
 import ./puzzle { Puzzle }
@@ -72,8 +73,12 @@ pub type Shift {
   pub readonly is_timed: Bool,
   pub readonly deal: Deal,
   pub readonly attempts: List<Attempt> = [],
+
+  // What the latest guess left for the next round, which may not be able to take it all.
+  pub readonly spare_seconds: SpareSeconds = 0,
 }
   claim @attempts.size <= round_count
+  claim if not @is_timed or @attempts.is_empty() { @spare_seconds == 0 }
 
 pub fn Shift.new(bench: BenchNumber, is_timed: Bool, deal: Deal) -> Shift {
   Shift { bench, is_timed, deal }
@@ -96,12 +101,33 @@ pub fn Shift.best_after(self, best: Int?) -> Int? {
 
 pub fn Shift.next_round(self) -> Round? { Round.of(@bench, try Lesson.all.get(@attempts.size)) }
 
+// The next round's puzzle takes as many of the spare seconds as leave too little time to count.
+pub fn Shift.carried_into(self, next: Puzzle) -> Int {
+  claim 0 <= result <= @spare_seconds
+  claim result == @spare_seconds or next.can_be_counted_in(next.seconds() + result + 1)
+
+  min(@spare_seconds, next.most_extra_seconds())
+}
+
+// What that round's clock begins with.
+pub fn Shift.seconds_for(self, next: Puzzle) -> Int {
+  claim result == next.seconds() + @carried_into(next)
+  claim next.seconds() <= result <= next.seconds() + 5
+  claim not next.can_be_counted_in(result)
+
+  next.seconds() + @carried_into(next)
+}
+
 // Only the next round's attempt is taken, so a guess can't be changed once the answer is known.
-pub fn Shift.record(edit self, attempt: Attempt) {
+pub fn Shift.record(edit self, attempt: Attempt, ms_left: Int = 0) {
+  require ms_left >= 0
   spec is_due = attempt.round.topic is :lesson(lesson) and Int(lesson) == old @attempts.size
   claim if is_due { @attempts == old @attempts + [attempt] } else { identical(self, old self) }
+  claim if is_due { 1000 * @spare_seconds <= ms_left }
+  claim if is_due and @is_timed { @spare_seconds == 5 or ms_left < 1000 * (@spare_seconds + 1) }
 
   if attempt.round.topic is :lesson(lesson) and Int(lesson) == @attempts.size {
     @attempts.push(attempt)
+    if @is_timed { @spare_seconds = min(ms_left / 1000, most_carried) }
   }
 }

@@ -1,6 +1,7 @@
 // What's kept of a shift, so that it can be gone on with. The bench's number gives its machines,
 // and the guesses give its points.
 import json { Json }
+import ./clock { SpareSeconds }
 import ./entry
 import ./lessons { Lesson }
 import ./shift { Attempt, BenchNumber, Deal, Round, Shift, round_count }
@@ -15,6 +16,7 @@ pub data Bookmark {
   deal: Deal,
   guesses: List<Int>,
   place: Place,
+  spare_seconds: SpareSeconds = 0,
 }
 
 pub Bookmark is Json { is_saved = true }
@@ -22,7 +24,14 @@ pub Bookmark is Json { is_saved = true }
 pub fn Bookmark.of(played: Shift, place: Place) -> Bookmark {
   guesses =
     played.attempts.map(attempt => entry.notches_of(attempt.round.puzzle.question, attempt.guess))
-  Bookmark { bench: played.bench, is_timed: played.is_timed, deal: played.deal, guesses, place }
+  Bookmark {
+    bench: played.bench,
+    is_timed: played.is_timed,
+    deal: played.deal,
+    guesses,
+    place,
+    spare_seconds: played.spare_seconds,
+  }
 }
 
 // Whether the shift has a guess in, and isn't finished.
@@ -32,6 +41,7 @@ pub fn Bookmark.shift(self) -> Shift {
   require @guesses.size <= round_count
   claim result.bench == @bench and result.is_timed == @is_timed and result.deal == @deal
   claim result.attempts.size == @guesses.size
+  claim if @is_timed and @guesses.size > 0 { result.spare_seconds == @spare_seconds }
   claim every i, attempt in result.attempts {
     attempt.round == Round.of(@bench, Lesson.all[i])
       and attempt.guess == entry.guess_of(Lesson.all[i].question, @guesses[i])
@@ -41,7 +51,10 @@ pub fn Bookmark.shift(self) -> Shift {
   for i, notches in @guesses {
     lesson = Lesson.all[i]
     guess = entry.guess_of(lesson.question, notches)
-    replayed.record(Attempt { round: Round.of(@bench, lesson), guess })
+    attempt = Attempt { round: Round.of(@bench, lesson), guess }
+
+    // Only what the last guess left matters.
+    replayed.record(attempt, ms_left: 1000 * @spare_seconds)
   }
 
   replayed
@@ -57,6 +70,7 @@ pub fn read(text: Str) -> Bookmark? {
 
 fn Bookmark.makes_sense(self) -> Bool {
   if @guesses.size > round_count { return false }
+  if @spare_seconds > 0 and (not @is_timed or @guesses.is_empty()) { return false }
   for i, notches in @guesses {
     if not entry.can_reach(Lesson.all[i].question, notches) { return false }
   }

@@ -2,16 +2,25 @@ import ./puzzle { Question }
 
 // Browsers hold texts like this one, so it has to go on being read.
 const sample = `{"bench":42,"is_timed":true,"deal":"from_link",`
-  + `"guesses":[-67,0,50],"place":{"asking":[3,9500]}}`
+  + `"guesses":[-67,0,50],"place":{"asking":[3,9500]},"spare_seconds":4}`
 
 test "a saved text gives its shift, with the points that its guesses earned" {
   found = read(sample) else panic("it wasn't read")
   expect found.place == :asking(3, 9500) and json.encode(found) == sample
+  expect found.shift().spare_seconds == 4
   expect found.shift().attempts.map(attempt => attempt.points()) == [100, 0, 86]
 }
 
+test "a text from before seconds were carried gives the same shift, with none to spare" {
+  older = `{"bench":42,"is_timed":true,"deal":"from_link",`
+    + `"guesses":[-67,0,50],"place":{"asking":[3,9500]}}`
+  newer = read(sample) else panic("it wasn't read")
+  expect read(older) == Bookmark { ..newer, spare_seconds: 0 }
+}
+
 type Dialed = Int where -300 <= it <= 300
-type Dialings = List<Dialed> where it.size <= 10
+type MsLeft = Int where 0 <= it <= 12_000
+type Dialings = List<(Dialed, MsLeft)> where it.size <= 10
 
 fn notches_for(question: Question, dialed: Dialed) -> Int {
   if question == :travel { dialed } else { dialed.floor_mod(13) }
@@ -19,11 +28,12 @@ fn notches_for(question: Question, dialed: Dialed) -> Int {
 
 test "any shift that can be played reads back the same" (bench: BenchNumber, dialings: Dialings) {
   var played = Shift(bench, true, :at_random)
-  for dialed in dialings {
+  for (dialed, ms_left) in dialings {
     round = played.next_round() else panic("a shift has ten rounds")
     notches = notches_for(round.puzzle.question, dialed)
     check_reads_back(played, :asking(notches, 0))
-    played.record(Attempt { round, guess: entry.guess_of(round.puzzle.question, notches) })
+    guess = entry.guess_of(round.puzzle.question, notches)
+    played.record(Attempt { round, guess }, ms_left: ms_left)
     check_reads_back(played, :revealing)
   }
 
@@ -39,7 +49,7 @@ test "a text that no shift could have left isn't read" {
   (part, damaged) = each(
     (sample[..], ""),
     (sample[..], "null"),
-    ("]}}", "]"),
+    (`]},"spare_seconds":4}`, "]"),
     ("42", "10000"),
     (`"deal":"from_link",`, ""),
     ("50]", "50,13]"),
@@ -51,6 +61,10 @@ test "a text that no shift could have left isn't read" {
     ("[3,", "[13,"),
     ("[3,", "[-1,"),
     ("9500", "-1"),
+    (":4}", ":6}"),
+    (":4}", ":-1}"),
+    ("true", "false"),
+    ("-67,0,50", ""),
     (`{"asking":[3,9500]}`, `"summary"`),
   )
 

@@ -47,6 +47,7 @@ view Playing() {
       round={round}
       notches={game.notches}
       ms_left={if game.shift.is_timed { game.ms_left } else { none }}
+      carried={game.shift.carried_into(round.puzzle)}
       on.choose={game.set_notches(value)}
       on.answer={game.answer()}
       on.tick={game.tick(value)}

@@ -199,6 +199,21 @@ test "in any window, a round can be read and answered without scrolling" {
   }
 }
 
+test "in any window, carried seconds show, and the round can still be answered without scrolling" {
+  set_time_limit(120s)
+  tab = start_shift(address: "/?bench=62")
+
+  // Rounds 4 and 10 have the longest titles.
+  pass_rounds(tab, each(1, 3, 9))
+  expect tab.is_visible("5 seconds carried over")
+  for (width, height) in window_sizes {
+    check_in_view(tab, width, height, [
+      ".bench", "hgroup", ".carried", ".countdown", ".prompt", ".readout", "button, input",
+    ])
+    expect not tab.overflows_horizontally(css("html, .ticket"))
+  }
+}
+
 test "in any window, the machine can be turned by hand beside its verdict" {
   set_time_limit(120s)
   tab = start_shift()

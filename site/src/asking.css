@@ -1,5 +1,9 @@
 .prompt { font-size: 1.12rem; }
 
+/* These words stand in two lines beside the clock, where they take none of a phone's height. */
+.carried { flex: none; width: 5.8em; margin-left: auto; color: var(--green-ink); font-size: 0.8rem; line-height: 1.15; text-align: right; }
+.ticket > header { gap: 0.4rem; }
+
 .readout {
   color: var(--blue-ink);
   font-size: 1.45rem;
@@ -63,6 +67,11 @@ footer { gap: 0.85rem; }
   .turn-picker { gap: 0.25rem; }
   .turn-picker label { height: 2rem; }
   footer { gap: 0.3rem; }
+}
+
+/* On the smallest phones, a title that wrapped would push the question under the footer. */
+@media (max-width: 22rem), (max-width: 37rem) and (orientation: landscape) {
+  header:has(.carried) h2 { font-size: 1.05rem; }
 }
 
 /* Where it can spare a little, the slate gives way so that the tip shows whole. */

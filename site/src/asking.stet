@@ -13,11 +13,12 @@ import ./shift { Round }
 import ./sound
 import ./wording
 
-// `ms_left` is none if the round has no clock.
+// `ms_left` is none if the round has no clock. `carried` is the extra seconds that it began with.
 pub view Asking(
   round: Round,
   notches: Int,
   ms_left: Int?,
+  carried: Int = 0,
   on.choose: Int,
   on.answer,
   on.tick: Int,
@@ -54,8 +55,15 @@ pub view Asking(
           <p class="eyebrow">{round.topic.place()}</p>
           <h2>{round.topic.title()}</h2>
         </hgroup>
+        if carried > 0 {
+          <p class="carried">"{carried.with_noun("second", "seconds")} carried over"</p>
+        }
         if ms_left is some(left) {
-          <Countdown seconds={round.puzzle.seconds()} ms_left={left} on.tick={on.tick(value)}/>
+          <Countdown
+            seconds={round.puzzle.seconds() + carried}
+            ms_left={left}
+            on.tick={on.tick(value)}
+          />
         }
       </header>
       <p class="prompt">{wording.prompt(@question)}</p>

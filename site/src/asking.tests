@@ -75,6 +75,9 @@ test "each round has its own time on the clock" {
   for i, seconds in [12, 16, 16, 15, 16, 20, 19, 24, 23, 28] {
     if i > 0 { pass_rounds(tab, 1) }
     expect text_of(tab, ".countdown") == "{seconds}"
+
+    // This leaves nothing to carry over.
+    wait(1s * seconds - 500ms)
   }
 }
 

@@ -232,7 +232,8 @@ test "case 7: drills leave a kept shift, its link and the best score alone" {
     tab.click("Next round")
   }
 
-  wait(6s)
+  // Round 3 has 21 seconds, with those that were carried over.
+  wait(11s)
   tab.reload()
   start_drill(tab, :wrong_way)
   finish_drill(tab)

@@ -101,7 +101,7 @@ pub fn go_on() {
 fn open_next() {
   @notches = 0
   if @shift.next_round() is some(round) {
-    @ms_left = 1000 * round.puzzle.seconds()
+    @ms_left = 1000 * @shift.seconds_for(round.puzzle)
     @screen = :asking(round)
   } else {
     @screen = :summary
@@ -133,7 +133,7 @@ pub fn press(event: KeyEvent) {
 pub fn answer() {
   :asking(round) = @screen else return
   attempt = Attempt { round, guess: entry.guess_of(round.puzzle.question, @notches) }
-  @shift.record(attempt)
+  @shift.record(attempt, ms_left: @ms_left)
   @screen = :revealing(attempt)
   if not keep() { return }
   if attempt.mark() is some(mark) { saved.enter_in_book(mark) }

@@ -18,8 +18,9 @@ test "a round comes back from a reload with its points, its guess and its time" 
     tab.click("Next round")
   }
 
+  // Round 3 has 21 seconds, with those that were carried over.
   tab.type("Your guess", "44")
-  wait(6s)
+  wait(11s)
   tab.reload()
   wait(1m)
   tab.click(go_on)
@@ -37,7 +38,9 @@ test "a round comes back from a reload with its points, its guess and its time" 
 fn ms_on_clock(tab: BrowserTab) -> Int? {
   if tab.count(css(".countdown")) == 0 { return none }
   round = try text_of(tab, ".eyebrow").words().list()[1].to_int()
-  seconds = [12, 16, 16, 15, 16, 20, 19, 24, 23, 28][round - 1]
+  said = text_of(tab, ".carried")
+  carried = if said == "" { 0 } else { said.cut(' ').0.to_int() else panic("{said}") }
+  seconds = [12, 16, 16, 15, 16, 20, 19, 24, 23, 28][round - 1] + carried
   offset = try (try tab.attribute(css(".remaining"), "stroke-dashoffset")).to_float()
   ((1.0 + offset) * F64(1000 * seconds)).round().to_int()
 }
@@ -46,7 +49,7 @@ fn ms_on_clock(tab: BrowserTab) -> Int? {
 fn standing(tab: BrowserTab) -> Text {
   if tab.is_visible("Skip") { tab.click("Skip") }
   frame = if tab.count(css(".bench")) == 1 { tab.attribute(css(".bench"), "viewBox") } else { none }
-  "{frame else ""} {text_of(tab, ".score, .eyebrow, .readout, .verdict, .figures, .ledger")}"
+  "{frame else ""} {text_of(tab, ".score, .eyebrow, .carried, .readout, .verdict, .figures, .ledger")}"
 }
 
 type Absence = reloading | going_back | closing | opening_another
@@ -157,7 +160,7 @@ test "a round whose guess was in comes back to its run, with no second guess" {
   expect text_of(tab, ".verdict") == "Too few turns" and text_of(tab, ".score") == "60 points"
   expect text_of(tab, ".guessed") == "0.5 turns counterclockwise"
   tab.click("Next round")
-  expect text_of(tab, ".eyebrow") == "Round 2 of 10" and text_of(tab, ".countdown") == "16"
+  expect text_of(tab, ".eyebrow") == "Round 2 of 10" and text_of(tab, ".countdown") == "20"
 }
 
 test "an Enter that's held down on the first screen doesn't give the unfinished guess" {

@@ -28,13 +28,14 @@ test "the first screen shows its four rules, whatever else it has to offer" {
   check_shows_whole(tab, "h2, .crib li")
 }
 
-test "every round of a shift shows its tip" {
+test "every round of a shift shows its tip, and any seconds that were carried over" {
   set_time_limit(120s)
   tab = start_shift()
   tab.resize(360, 640)
   for round in 1..=10 {
     if round > 1 { pass_rounds(tab, 1) }
-    check_shows_whole(tab, "h2, .prompt, .tip")
+    expect tab.count(css(".carried")) == min(round - 1, 1)
+    check_shows_whole(tab, "h2, .carried, .prompt, .tip")
     expect tab.bounding_box(css(".slate")).height >= 220.0
   }
 }

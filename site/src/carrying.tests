@@ -153,3 +153,21 @@ test "a drill carries nothing, and leaves a kept shift's seconds alone" {
   next_round(tab)
   check_begins_with(tab, 21, five_carried)
 }
+
+test "a second that was begun since the clock's last tick isn't carried" {
+  (time, seconds) = each((7s, 21), (7010ms, 20), (9s, 19), (9090ms, 18), (11s, 17), (11050ms, 16))
+  tab = guess_first_round_after(time)
+  next_round(tab)
+  expect text_of(tab, ".countdown") == "{seconds}"
+}
+
+test "the time for which a clock waited isn't taken from what's carried" {
+  (is_reloaded, time) = each((false, 8950ms), (true, 8450ms))
+  tab = start_shift(address: "/?bench=62")
+  wait(time)
+  if is_reloaded { tab.reload() } else { tab.hide() }
+  wait(10s)
+  if is_reloaded { tab.click(go_on) } else { tab.show() }
+  pass_rounds(tab, 1)
+  check_begins_with(tab, 19, "3 seconds carried over")
+}

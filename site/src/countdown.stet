@@ -4,7 +4,7 @@ import ./sound
 
 const hurry_seconds = 5
 
-// `on.tick` is told how many milliseconds have passed.
+// `on.tick` is told how many milliseconds the clock has run since the last tick.
 pub view Countdown(seconds: Int, ms_left: Int, on.tick: Int) {
   live whole_seconds = ms_left.ceil_div(1000)
 
@@ -16,7 +16,7 @@ pub view Countdown(seconds: Int, ms_left: Int, on.tick: Int) {
       last_tick += 1ms * gap_ms
 
       // The clock only runs while the machine can be seen.
-      if Window.is_visible() { on.tick(gap_ms) }
+      on.tick(if Window.is_visible() { gap_ms } else { 0 })
     }
   }
 

@@ -18,8 +18,9 @@ pub live is_clock_running = @shift.is_timed and @screen is :asking(_)
 // The guess that's being made in the round that's being asked.
 pub var notches = 0
 
-// What that round's clock has left.
+// What that round's clock had left when it began or last ticked, and when that was.
 pub var ms_left = 0
+var ticked_at = Clock.monotonic()
 
 // How many of the shift's attempts have had their verdict shown.
 pub var judged_count = 0
@@ -102,6 +103,7 @@ fn open_next() {
   @notches = 0
   if @shift.next_round() is some(round) {
     @ms_left = 1000 * @shift.seconds_for(round.puzzle)
+    @ticked_at = Clock.monotonic()
     @screen = :asking(round)
   } else {
     @screen = :summary
@@ -109,7 +111,8 @@ fn open_next() {
 }
 
 pub fn tick(gap_ms: Int) {
-  if not @is_clock_running { return }
+  @ticked_at = Clock.monotonic()
+  if not @is_clock_running or gap_ms == 0 { return }
   @ms_left = clock.after_tick(@ms_left, gap_ms)
   if @ms_left == 0 { answer() } else { keep() }
 }
@@ -133,7 +136,10 @@ pub fn press(event: KeyEvent) {
 pub fn answer() {
   :asking(round) = @screen else return
   attempt = Attempt { round, guess: entry.guess_of(round.puzzle.question, @notches) }
-  @shift.record(attempt, ms_left: @ms_left)
+
+  // The crank is turned between ticks, and by then the last spare second may not be a whole one.
+  gap_ms = (Clock.monotonic() - @ticked_at).ms()
+  @shift.record(attempt, ms_left: clock.after_tick(@ms_left, gap_ms))
   @screen = :revealing(attempt)
   if not keep() { return }
   if attempt.mark() is some(mark) { saved.enter_in_book(mark) }

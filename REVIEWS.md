@@ -47,3 +47,60 @@ One bug was found. Everything below was seen in the built page, in Chromium on i
   arrows behind "Leave this shift?", and dark mode.
 
 No other browser was tried, and nor was sound.
+
+## 2027-01-09, of 4ffe9e2
+
+A second review of the same code, looking where the first didn't. One small bug was found, which
+costs no points and loses nothing. The first review's bug is still open. What's reported below was
+seen in the built page, in Chromium. Sound was checked by logging the notes that the page plays.
+
+### Bug: a machine that has been left goes on making its sounds
+
+- **Input.** With the sound on, open `?bench=42` and start a shift. Answer round 1, and wait for the
+  verdict. Press "Run again", and then "Next round" before the run ends. Or turn the crank in a
+  drill, and press the house button while the machine runs.
+- **Right answer.** The run's sounds stop when its screen goes. Round 2's machine stands still, and
+  the ratchet there means that the player has moved the dial. If the run has ended first, round 2
+  opens in silence.
+- **What it did.** The ratchet clicked 28 more times over two seconds, with round 2's clock running
+  and nothing touched. After bench 58's round 9, it went on for over seven seconds of round 10. After
+  the drill was left, the first screen ratcheted, and then rang the bell for a verdict that was never
+  shown. Leaving a shift during a run does the same. Going quickly from "Run again" through the day
+  book to another round plays both runs' ratchets at once.
+
+### For the owner to decide
+
+1. **The day book's points are cut off in windows from 834 to about 915 pixels wide.** Finish bench
+   42 with some misses that name a stage. On an upright tablet at 834 by 1194, the Points column is
+   wholly out of sight. On a phone on its side at 844 by 390, 100 points reads as "10". The table can
+   be scrolled sideways to them. Narrower and wider windows show them whole.
+2. **A second touch on the slate takes the dial from the finger that's winding it.** At 390 by 780,
+   wind bench 42's round 1 to 0.5 ↺, and brush the slate's left edge with another finger, as a thumb
+   that holds the phone might. The guess jumps to 0.25 ↺. The first finger then moves nothing until
+   it's lifted and put down again, so winding on to 0.67 leaves 0.25.
+3. **With forced colors, as in Windows' contrast themes, both sliders are invisible.** That's the
+   guess's and "Turn it by hand". The chosen number of a meeting isn't marked, and full, half and
+   empty pips look alike. The dial and the guess in words still show, so a round can be answered.
+4. **With the browser's text at its "very large" 24 pixels, a phone hides the question.** In bench
+   62's round 9, at 390 by 664 and 360 by 640, the answer's controls cover all of it while the clock
+   runs. It fits on a laptop.
+
+### What was tried, and held
+
+- The geometry of all 99,990 machines, for a chalk mark hidden by the crank or a wheel, and for gears
+  on different levels that look meshed. There's none of either. The most covered mark, as in bench
+  9734's round 7, still shows its tip.
+- The tests of the rules, built as JavaScript (`stet test --js`), since the compiler has a known fault
+  there. They pass, with the fingerprints of every bench. That leaves out the page's tests, and
+  every_bench.tests, which hadn't finished that way after 40 minutes.
+- The other sounds: the dial, the last five seconds, the bell, and turning the sound off during a run.
+- Double clicks and taps where another control comes up under the pointer, after "See the day book"
+  and "Go on with your shift". The second press is dropped.
+- Winding by mouse in very wide and tall windows, letting go outside the slate, a right click during a
+  drag, and the slider's and the numbers' own keys.
+- Changing the sound in a frozen tab, or one that Back restored, after another tab set a best score.
+- "Challenge a friend" with the clipboard allowed and refused, reduced motion, a round that runs out
+  behind "Leave this shift?", and 40 benches dealt at random.
+- About 1,900 random clicks, keys, resizes and reloads, with no error.
+
+No other browser, real phone or screen reader was tried.

@@ -1,0 +1,135 @@
+// What the first screen says outlasts a crash. test/crash.mjs kills a real browser.
+import json
+import test_tabs { BrowserTab, open_blank_tab, open_tab }
+import ./bookmark { Bookmark, Place }
+import ./helpers { text_of }
+
+with test_tabs
+
+const shift_key = "chalk-marks-shift"
+
+// Bench 42's guesses, for a total of 100, 300 or 622.
+type Form = poor | fair | good
+
+table guesses_in(form: Form) -> List<Int> {
+  :poor => [-67, -1, -1, 12, -1, 1, 12, 1, 12, -1]
+  :fair => [-67, 125, 44, 12, -1, 1, 12, 1, 12, -1]
+  :good => [-67, -125, 150, 3, 108, -104, 3, -87, 3, 60]
+}
+
+table total_in(form: Form) -> Int {
+  :poor => 100
+  :fair => 300
+  :good => 622
+}
+
+fn shift_at(guesses: List<Int>, place: Place) -> Text {
+  json.encode(Bookmark { bench: 42, is_timed: true, deal: :at_random, guesses, place })
+}
+
+// Goes on with a shift that has only its last guess to be given.
+fn finish_shift(tab: BrowserTab, form: Form) {
+  guesses = guesses_in(form)
+  tab.store(:unsent, shift_key, shift_at(guesses[..9], :asking(guesses[9], 9000)))
+  tab.click("Go on with your shift")
+  tab.click("Turn the crank")
+}
+
+fn open_with(settings: Str?) -> BrowserTab {
+  tab = open_blank_tab()
+  tab.store(:local, "chalk-marks", settings)
+  tab.visit("/")
+  tab.set_frame_rate(1)
+  tab
+}
+
+// A crash may undo any write that isn't in `:unsent`, so this undoes all since `open_with`.
+fn crash(tab: BrowserTab, settings: Str?) {
+  for key in tab.stored_keys(:local) { tab.store(:local, key, none, is_heard: false) }
+  tab.store(:local, "chalk-marks", settings, is_heard: false)
+  tab.reload()
+}
+
+fn check_best(tab: BrowserTab, best: Int?) {
+  expect text_of(tab, ".note") == (best.map(it => "Your best is {it} of 1000.") else "")
+}
+
+type Step = finishing(Form) | starting_another | switching_sound | crashing
+type Steps = List<Step> where it.size <= 5
+
+test "whatever comes before a crash, the best score and the sound setting outlast it" (
+  has_settings: Bool,
+  steps: Steps,
+) {
+  set_time_limit(120s)
+  settings: Text? = if has_settings { `{"best_total":212,"is_muted":true}` } else { none }
+  tab = open_with(settings)
+  var best: Int? = if has_settings { 212 } else { none }
+  var is_muted = has_settings
+  for step in steps + [Step.crashing] {
+    match step {
+      :finishing(form) => {
+        finish_shift(tab, form)
+        tab.reload()
+        best = max(best else 0, total_in(form))
+      }
+      :starting_another => {
+        tab.click("Start a shift")
+        tab.click("Back to the start")
+      }
+      :switching_sound => {
+        tab.click(if is_muted { "Turn the sound on" } else { "Turn the sound off" })
+        is_muted = not is_muted
+      }
+      :crashing => crash(tab, settings)
+    }
+
+    check_best(tab, best)
+    expect tab.is_visible("Turn the sound on") == is_muted
+  }
+}
+
+test "a finished shift that outlasted its best score gives it back, for good" {
+  tab = open_with(each(none, some(`{"best_total":212}`)))
+  tab.store(:unsent, shift_key, shift_at(guesses_in(:good), :summary))
+  check_best(tab, 622)
+  tab.click("Start a shift")
+  crash(tab, none)
+  check_best(tab, 622)
+}
+
+test "a best score from before the page was updated outlasts a crash once it's been shown" {
+  tab = open_with(`{"best_total":212}`)
+  crash(tab, none)
+  check_best(tab, 212)
+}
+
+test "tabs show each other's best score and sound setting, and a worse shift lowers neither's best" {
+  (first, second) = (open_with(none), open_tab("/"))
+  finish_shift(first, :good)
+  first.click("Turn the sound off")
+  check_best(second, 622)
+  expect second.is_visible("Turn the sound on")
+  finish_shift(second, :fair)
+  check_best(first, 622)
+  crash(second, none)
+  check_best(second, 622)
+}
+
+// What a crash took comes back a moment after the page opens, but not to a key that the page has
+// written by then.
+test "a shift that's started just after a crash doesn't keep the best score from coming back" {
+  settings = `{"best_total":212,"is_muted":true}`
+  tab = open_with(settings)
+  finish_shift(tab, :good)
+  taken = tab.stored_keys(:unsent).map(key => (key, tab.stored(:unsent, key)))
+  for (key, _) in taken { tab.store(:unsent, key, none, is_heard: false) }
+  crash(tab, settings)
+  tab.click("Start a shift")
+  for (key, text) in taken {
+    if tab.stored(:unsent, key) is none { tab.store(:unsent, key, text) }
+  }
+
+  tab.click("Back to the start")
+  check_best(tab, 622)
+}

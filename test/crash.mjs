@@ -7,9 +7,10 @@ const soundButton = (browser) =>
   browser.run(() => document.querySelector("[aria-label^='Turn the sound']").ariaLabel);
 
 // Plays a timed shift, and returns its total.
-async function playShift(browser, guesses = [-75, 100, 100, 3, 100, -100, 3, 100, 3, 100]) {
+async function playShift(browser, beforeLastRound = () => {}) {
   await browser.press("Start a shift");
-  for (const [i, guess] of guesses.entries()) {
+  for (const [i, guess] of [-75, 100, 100, 3, 100, -100, 3, 100, 3, 100].entries()) {
+    if (i === 9) await browser.run(beforeLastRound);
     await browser.guess(guess);
     await browser.press(i < 9 ? "Next round" : "See the day book");
   }
@@ -64,7 +65,28 @@ async function firstShift(browser, address) {
   assert.equal(await browser.textOf(".best"), counts ? `Your best against the clock is ${total}.` : "");
 }
 
+// This leaves room for the shift to go on being saved, and not for a record beside it.
+function fillStorage() {
+  let filler = "";
+  for (let size = 2 ** 23; size >= 1; size /= 2) {
+    try {
+      localStorage.setItem("filler", filler + "x".repeat(size));
+      filler += "x".repeat(size);
+    } catch {}
+  }
+  localStorage.setItem("filler", filler.slice(10));
+}
+
+async function inNearlyFullStorage(browser) {
+  await browser.visit("/");
+  const total = await playShift(browser, fillStorage);
+  await browser.press("Start another shift");
+  await crash(browser);
+  assert.equal(await browser.textOf(".note"), `Your best is ${total} of 1000.`);
+}
+
 await Promise.all([
+  withBrowser(inNearlyFullStorage),
   withBrowser(overOlderSettings),
   withBrowser((browser) => firstShift(browser, "/")),
   withBrowser((browser) => firstShift(browser, "/?bench=42")),

@@ -8,31 +8,30 @@ with test_tabs
 
 const shift_key = "chalk-marks-shift"
 
-// Bench 42's guesses, for a total of 100, 300 or 622.
+// Nine guesses on bench 42, and what they earn.
 type Form = poor | fair | good
 
 table guesses_in(form: Form) -> List<Int> {
-  :poor => [-67, -1, -1, 12, -1, 1, 12, 1, 12, -1]
-  :fair => [-67, 125, 44, 12, -1, 1, 12, 1, 12, -1]
-  :good => [-67, -125, 150, 3, 108, -104, 3, -87, 3, 60]
+  :poor => [-67, -1, -1, 12, -1, 1, 12, 1, 12]
+  :fair => [-67, 125, 44, 12, -1, 1, 12, 1, 12]
+  :good => [-67, -125, 150, 3, 108, -104, 3, -87, 3]
 }
 
 table total_in(form: Form) -> Int {
   :poor => 100
   :fair => 300
-  :good => 622
+  :good => 552
 }
 
 fn shift_at(guesses: List<Int>, place: Place) -> Text {
   json.encode(Bookmark { bench: 42, is_timed: true, deal: :at_random, guesses, place })
 }
 
-// Goes on with a shift that has only its last guess to be given.
+// Goes on with a shift whose last round runs out at once. That makes no sound, so needs no
+// Chromium.
 fn finish_shift(tab: BrowserTab, form: Form) {
-  guesses = guesses_in(form)
-  tab.store(:unsent, shift_key, shift_at(guesses[..9], :asking(guesses[9], 9000)))
+  tab.store(:unsent, shift_key, shift_at(guesses_in(form), :asking(0, 0)))
   tab.click("Go on with your shift")
-  tab.click("Turn the crank")
 }
 
 fn open_with(settings: Str?) -> BrowserTab {
@@ -91,11 +90,11 @@ test "whatever comes before a crash, the best score and the sound setting outlas
 
 test "a finished shift that outlasted its best score gives it back, for good" {
   tab = open_with(each(none, some(`{"best_total":212}`)))
-  tab.store(:unsent, shift_key, shift_at(guesses_in(:good), :summary))
-  check_best(tab, 622)
+  tab.store(:unsent, shift_key, shift_at(guesses_in(:good) + [0], :summary))
+  check_best(tab, 552)
   tab.click("Start a shift")
   crash(tab, none)
-  check_best(tab, 622)
+  check_best(tab, 552)
 }
 
 test "a best score from before the page was updated outlasts a crash once it's been shown" {
@@ -108,12 +107,12 @@ test "tabs show each other's best score and sound setting, and a worse shift low
   (first, second) = (open_with(none), open_tab("/"))
   finish_shift(first, :good)
   first.click("Turn the sound off")
-  check_best(second, 622)
+  check_best(second, 552)
   expect second.is_visible("Turn the sound on")
   finish_shift(second, :fair)
-  check_best(first, 622)
+  check_best(first, 552)
   crash(second, none)
-  check_best(second, 622)
+  check_best(second, 552)
 }
 
 // What a crash took comes back a moment after the page opens, but not to a key that the page has
@@ -131,5 +130,5 @@ test "a shift that's started just after a crash doesn't keep the best score from
   }
 
   tab.click("Back to the start")
-  check_best(tab, 622)
+  check_best(tab, 552)
 }

@@ -277,7 +277,8 @@ test "a tab that missed another's guess can do nothing more with the shift" {
   pass_rounds(tab, 9)
   tab.press("up")
   here = bookmark.read(tab.stored(:unsent, shift_key) else "") else panic("nothing is kept")
-  newer = json.encode(Bookmark { ..here, guesses: here.guesses + [1], place: :revealing })
+  finished = Bookmark { ..here, guesses: here.guesses + [1], place: :revealing }
+  newer = json.encode(finished)
   tab.store(:unsent, shift_key, newer, is_heard: false)
   match each(LateMove.all) {
     :nudging => tab.press("up")
@@ -290,7 +291,10 @@ test "a tab that missed another's guess can do nothing more with the shift" {
   }
 
   expect text_of(tab, ".primary") == go_on and tab.stored(:unsent, shift_key) == newer
-  expect text_of(tab, ".note") == ""
+
+  // The best is the other tab's total, and this one has noted none of its own.
+  expect text_of(tab, ".note") == "Your best is {finished.shift().total()} of 1000."
+  expect tab.stored(:local, "chalk-marks") is none
 }
 
 test "a question about leaving goes when another tab takes the shift" {

@@ -4,22 +4,57 @@ import storage
 import ./book { Book, Mark }
 import ./bookmark { Bookmark }
 import ./drill { Drill }
-import ./shift { Shift }
+import ./shift { Shift, round_count }
 
+// A browser that's killed loses its last saves to `:local`, where this is, but none to `:unsent`.
+// So the best score is recorded there too, and `is_muted` is only read, as older pages saved it.
 data Kept { best_total: Int? = none, is_muted: Bool = false }
 Kept is Json
 
 live kept = storage.slot("chalk-marks", Kept {})
 
-// The best total of a shift against the clock, on a bench that was dealt at random.
-pub live best_total = @kept.value.best_total
-pub live is_muted = @kept.value.is_muted
+live chosen_muted = storage.slot<Bool?>("chalk-marks-muted", none, area: :unsent)
+pub live is_muted = @chosen_muted.value else @kept.value.is_muted
+
+pub fn set_muted(muted: Bool) { @chosen_muted.set(muted) }
+
+// Each record is a key of its own, as in "chalk-marks-best/422", so no write can lower the best.
+// Another tab may be behind, and so is this one until what a crash took has been put back.
+const record_prefix = "chalk-marks-best/"
+var records = read_records()
+live other_records = storage.watch(record_prefix, on.outside_change: @records = read_records())
+
+fn read_records() -> List<Int> {
+  Storage.keys(:unsent).filter_map(key => key.strip_prefix(record_prefix)?.to_int())
+}
+
+// The best total of a shift against the clock, on a bench that was dealt at random. A finished
+// shift that's kept counts too, so that it can't outlast its record.
+pub live best_total = if @kept_shift is some(played) and played.guesses.size == round_count {
+  played.shift().best_after(@best_saved)
+} else {
+  @best_saved
+}
+
+live best_saved = [@records.max(), @kept.value.best_total].filter_map(it => it).max()
 
 pub fn note_total(finished: Shift) {
   @kept.change(it => it.best_total = finished.best_after(it.best_total))
 }
 
-pub fn set_muted(muted: Bool) { @kept.change(it => it.is_muted = muted) }
+task record_what_is_shown {
+  restart on @best_total
+
+  record(@best_total)
+}
+
+// Returns false if there's no room for it.
+fn record(best: Int?) -> ignorable Bool {
+  total = best else return true
+  is_recorded = @records.has(total) or Storage.set(:unsent, "{record_prefix}{total}", "")
+  @records = read_records()
+  is_recorded
+}
 
 // The shift has a key of its own, so that damage to it can't touch the best score or the sound.
 // It's in `:unsent`, since a browser that's killed loses its last saves to `:local`, and that would
@@ -44,10 +79,13 @@ pub fn catch_up() -> Bool {
 // not have heard of that.
 pub fn keep_shift(latest: Bookmark?) -> Bool {
   if catch_up() { return false }
+  best = @best_total
   @shift_text = latest.map(it => json.encode(it))
-  if not Storage.set(:unsent, shift_key, @shift_text) {
-    // The storage is full. An older bookmark mustn't stay, or a reload would go back in time.
+  if not record(best) or not Storage.set(:unsent, shift_key, @shift_text) {
+    // The storage is full. An older bookmark mustn't stay, or a reload would go back in time. The
+    // best score has the first claim on the room that it leaves.
     _ = Storage.set(:unsent, shift_key, none)
+    record(best)
     @shift_text = Storage.get(:unsent, shift_key)
   }
 

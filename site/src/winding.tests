@@ -1,0 +1,97 @@
+// Which of several fingers has the dial. They all play bench 42's round 1, on a phone.
+import test_tabs { BrowserTab, css }
+import ./generator
+import ./helpers { start_shift, text_of }
+import ./plane { Spot }
+import ./scene { Scene }
+
+with test_tabs
+
+const bench = ".bench"
+
+fn scene() -> Scene { Scene.of(generator.generate(42, :two_wheels)) }
+
+// A spot that's this many hundredths of a turn round the last axle.
+fn spot_at(notches: Int) -> Spot {
+  scene().last_wheel().center + plane.polar(20.0, F64(notches) / 100.0)
+}
+
+fn start_on_phone(button: Str = "Start a shift") -> BrowserTab {
+  tab = start_shift(button: button)
+  tab.resize(390, 780)
+  tab
+}
+
+fn touch(tab: BrowserTab, finger: Int, notches: Int) {
+  tab.finger_down(css(bench), spot_at(notches).x, spot_at(notches).y, finger: finger)
+}
+
+fn slide(tab: BrowserTab, finger: Int, notches: Int) {
+  tab.finger_move(css(bench), spot_at(notches).x, spot_at(notches).y, finger: finger)
+}
+
+fn wind_to_half_a_turn(tab: BrowserTab) {
+  touch(tab, 1, 0)
+  for notches in [-25, -50] { slide(tab, 1, notches) }
+  expect text_of(tab, ".readout") == "0.5 turns counterclockwise"
+}
+
+const thumb = 2
+
+// The thumb comes down on the slate's frame, just inside it, or on the line under the machine.
+fn rest_thumb(tab: BrowserTab) {
+  bottom = tab.bounding_box(css(".slate")).height
+  (x, y) = each((2.0, 150.0), (8.0, 150.0), (8.0, bottom - 15.0))
+  tab.finger_down(css(".slate"), x, y, finger: thumb)
+}
+
+fn slide_thumb(tab: BrowserTab) { tab.finger_move(css(".slate"), 8.0, 40.0, finger: thumb) }
+
+test "case 3: a thumb that brushes the slate leaves the dial to the finger that's winding it" {
+  set_time_limit(120s)
+  tab = start_on_phone()
+  wind_to_half_a_turn(tab)
+  rest_thumb(tab)
+  slide_thumb(tab)
+  tab.finger_up(finger: thumb)
+  expect text_of(tab, ".readout") == "0.5 turns counterclockwise"
+  slide(tab, 1, -67)
+  tab.finger_up()
+  tab.tap("Turn the crank")
+  tab.tap("Skip")
+  expect text_of(tab, ".verdict") == "Spot on" and text_of(tab, ".points") == "+100 points"
+}
+
+test "case 4: a finger that came down meanwhile has to be lifted before it can wind" {
+  set_time_limit(120s)
+  tab = start_on_phone()
+  wind_to_half_a_turn(tab)
+  touch(tab, 2, -25)
+  tab.finger_up()
+  slide(tab, 2, -10)
+  expect text_of(tab, ".readout") == "0.5 turns counterclockwise"
+  tab.finger_up(finger: 2)
+  touch(tab, 2, -55)
+  slide(tab, 2, -67)
+  expect text_of(tab, ".readout") == "0.67 turns counterclockwise"
+}
+
+test "case 4: a thumb that's resting on the slate doesn't keep a finger from winding" {
+  set_time_limit(120s)
+  tab = start_on_phone()
+  rest_thumb(tab)
+  wind_to_half_a_turn(tab)
+  slide(tab, 1, -67)
+  expect text_of(tab, ".readout") == "0.67 turns counterclockwise"
+}
+
+test "a finger that's lifted off the slate's edge lets go of the dial" {
+  set_time_limit(120s)
+  tab = start_on_phone()
+  if each(false, true) { touch(tab, 3, 0) }
+  wind_to_half_a_turn(tab)
+  tab.finger_move(css(".prompt"), 200.0, 10.0)
+  tab.finger_up()
+  touch(tab, 2, -67)
+  expect text_of(tab, ".readout") == "0.67 turns counterclockwise"
+}

@@ -1,4 +1,5 @@
 // Which of several fingers has the dial. They all play bench 42's round 1, on a phone.
+import random
 import test_tabs { BrowserTab, css }
 import ./generator
 import ./helpers { start_shift, text_of }
@@ -12,8 +13,8 @@ const bench = ".bench"
 fn scene() -> Scene { Scene.of(generator.generate(42, :two_wheels)) }
 
 // A spot that's this many hundredths of a turn round the last axle.
-fn spot_at(notches: Int) -> Spot {
-  scene().last_wheel().center + plane.polar(20.0, F64(notches) / 100.0)
+fn spot_at(notches: Int, radius: F64 = 20.0) -> Spot {
+  scene().last_wheel().center + plane.polar(radius, F64(notches) / 100.0)
 }
 
 fn start_on_phone(button: Str = "Start a shift") -> BrowserTab {
@@ -94,4 +95,53 @@ test "a finger that's lifted off the slate's edge lets go of the dial" {
   tab.finger_up()
   touch(tab, 2, -67)
   expect text_of(tab, ".readout") == "0.67 turns counterclockwise"
+}
+
+// A finger that goes `outward` slides straight away from the axle, which changes no guess.
+type Gesture = round | outward | lift
+const gestures: List<Gesture> = [:round, :round, :round, :outward, :lift, :lift]
+
+// The spots are all within half a turn, so the guess is just where the dial was last put.
+test "however three fingers come and go, only the one that has the dial moves it" {
+  set_time_limit(120s)
+  var rng = random.new(each(1, 2, 3, 4))
+  tab = start_on_phone(button: "Practice without the clock")
+  var fingers = Map<Int, Int>(), holder: Int? = none, has_wound = false, guess = 0
+  for _ in 0..80 {
+    (finger, spot) = (1 + rng.below(3), 10 * (1 + rng.below(4)))
+    if not fingers.is_empty() and rng.below(20) == 0 {
+      tab.cancel_touch()
+      fingers = Map()
+      has_wound = false
+    } else if fingers.get(finger) is some(before) {
+      match gestures[rng.below(gestures.size)] {
+        :round => {
+          slide(tab, finger, spot)
+          fingers[finger] = spot
+          if holder == finger and spot != before {
+            guess = spot
+            has_wound = true
+          }
+        }
+        :outward => {
+          further = spot_at(before, radius: 28.0)
+          tab.finger_move(css(bench), further.x, further.y, finger: finger)
+        }
+        :lift => {
+          tab.finger_up(finger: finger)
+          _ = fingers.swap_remove(finger)
+          if holder == finger { has_wound = false }
+        }
+      }
+    } else {
+      touch(tab, finger, spot)
+      fingers[finger] = spot
+      if not has_wound {
+        holder = finger
+        guess = spot
+      }
+    }
+
+    expect tab.value("Your guess") == "{guess}"
+  }
 }

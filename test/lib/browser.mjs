@@ -56,8 +56,7 @@ class Browser {
       "--remote-debugging-pipe",
       `--user-data-dir=${this.profile}`,
       `--blink-settings=defaultFontSize=${this.textSize}`,
-      // Chromium won't start its sandbox for root.
-      ...(process.getuid() === 0 ? ["--no-sandbox"] : []),
+      ...(process.env.STET_NO_BROWSER_SANDBOX ? ["--no-sandbox"] : []),
     ];
     this.child = spawn(process.env.CHROME_PATH ?? "chromium", [...flags, "about:blank"], {
       stdio: ["ignore", "ignore", "ignore", "pipe", "pipe"],

@@ -85,22 +85,35 @@ pub view Asking(
   </main>
 }
 
+// The latest pointer to come down has the dial, until one has changed the guess by sliding. That
+// one then keeps it for as long as it's down.
+type Grip = free | touching(pointer: Int) | winding(pointer: Int)
+
 // A press or a drag anywhere on the slate winds the dial toward the pointer.
 view WindingBench(scene: Scene, notches: Int, on.choose: Int) {
-  var holder: Int? = none
+  var grip = Grip.free
 
-  fn follow(event: PointerEvent) {
+  fn has_dial(event: PointerEvent) -> Bool {
+    @grip == :touching(event.id) or @grip == :winding(event.id)
+  }
+
+  // Returns whether that changes the guess.
+  fn follow(event: PointerEvent) -> ignorable Bool {
     spot =
       scene.frame.spot_at(Spot { x: event.x, y: event.y }, Spot { x: event.width, y: event.height })
     from_axle = spot - scene.last_wheel().center
 
     // Right on the axle, the least tremor would spin the dial.
-    if from_axle.length() > 2.0 * scene.unit { on.choose(entry.wind(notches, from_axle.angle())) }
+    if from_axle.length() <= 2.0 * scene.unit { return false }
+    wound = entry.wind(notches, from_axle.angle())
+    is_changed = wound != notches
+    on.choose(wound)
+    is_changed
   }
 
   fn take_hold(event: PointerEvent) {
-    if event.button != 0 { return }
-    @holder = event.id
+    if event.button != 0 or (@grip is :winding(pointer) and pointer != event.id) { return }
+    @grip = :touching(event.id)
     follow(event)
   }
 
@@ -110,9 +123,9 @@ view WindingBench(scene: Scene, notches: Int, on.choose: Int) {
     class="windable"
     aria-label="The machine, standing still"
     on.pointerdown={take_hold(event)}
-    on.pointermove={if @holder == event.id { follow(event) }}
-    on.pointerup={if @holder == event.id { @holder = none }}
-    on.pointercancel={if @holder == event.id { @holder = none }}
+    on.pointermove={if has_dial(event) and follow(event) { @grip = :winding(event.id) }}
+    on.pointerup={if has_dial(event) { @grip = :free }}
+    on.pointercancel={if has_dial(event) { @grip = :free }}
   >
     <CrankArrow scene={scene}/>
     <DialFace scene={scene}/>

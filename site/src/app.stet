@@ -8,9 +8,12 @@ import ./masthead { Masthead }
 import ./revealing { Revealing }
 import ./saved
 import ./slip_book { SlipBook }
+import ./sound { Speaker, WebAudio }
 import ./study
 import ./summary { Summary }
 import ./welcome { Welcome }
+
+with Speaker = WebAudio {}
 
 claim before saved.clear_book() { dialog.confirm returned true }
 

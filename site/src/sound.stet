@@ -3,22 +3,34 @@ import browser
 import ./saved
 import ./scoring { Grade }
 
+// Every note goes through this, so that a test can listen.
+pub port Speaker {
+  play(frequency: F64, volume: F64, seconds: F64, delay: F64)
+}
+
 // A browser allows sound only after a click or a key press, so this is made for the first note.
 var audio: AudioContext? = none
 
+pub data WebAudio {}
+
+pub WebAudio is Speaker {
+  fn play(self, frequency: F64, volume: F64, seconds: F64, delay: F64) {
+    if sound.audio is none and window.supports("AudioContext") { sound.audio = AudioContext() }
+    context = sound.audio else return
+    start = context.current_time + delay
+    tone = OscillatorNode(context, frequency: frequency, type: :triangle)
+    fade = GainNode(context)
+    fade.gain.set_value_at_time(volume, start)
+    fade.gain.exponential_ramp_to_value_at_time(0.0005, start + seconds)
+    tone.connect(fade)
+    fade.connect(context.destination)
+    tone.start(start)
+    tone.stop(start + seconds)
+  }
+}
+
 fn note(frequency: F64, volume: F64, seconds: F64, delay: F64 = 0.0) {
-  if saved.is_muted { return }
-  if @audio is none and window.supports("AudioContext") { @audio = AudioContext() }
-  context = @audio else return
-  start = context.current_time + delay
-  tone = OscillatorNode(context, frequency: frequency, type: :triangle)
-  fade = GainNode(context)
-  fade.gain.set_value_at_time(volume, start)
-  fade.gain.exponential_ramp_to_value_at_time(0.0005, start + seconds)
-  tone.connect(fade)
-  fade.connect(context.destination)
-  tone.start(start)
-  tone.stop(start + seconds)
+  if not saved.is_muted { Speaker.play(frequency, volume, seconds, delay) }
 }
 
 pub fn ratchet() { note(1900.0, 0.03, 0.02) }

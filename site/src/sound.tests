@@ -1,5 +1,5 @@
-import test_tabs { BrowserTab, open_tab, wait }
-import ./helpers { text_of }
+import test_tabs { BrowserTab, css, open_tab, wait }
+import ./helpers { pass_rounds, pass_to_day_book, text_of }
 
 // Each note that's been played, and when it begins.
 data Note { frequency: F64, begins: Moment }
@@ -69,4 +69,48 @@ test "case 8: a drill that's left as its machine runs makes no more sound" {
   start = Clock.now()
   wait(10s)
   expect notes_from(start) == []
+}
+
+type Setting = shift | last_round | looking_back | drill
+type Phase = first_run | bell_struck | running_again
+type Exit = onward | house | other_tab
+
+fn show_run(tab: BrowserTab, setting: Setting) {
+  if setting == :drill { start_drill(tab) } else { tab.click("Practice without the clock") }
+  if setting == :last_round { pass_rounds(tab, 9) }
+  if setting != :looking_back { return turn_crank(tab, -67) }
+  pass_to_day_book(tab)
+  tab.click("1. Two wheels")
+}
+
+fn take_exit(tab: BrowserTab, exit: Exit) {
+  match exit {
+    :onward => tab.click(css("#onward"))
+    :house => {
+      tab.click("Back to the start")
+      if tab.is_visible("Leave this shift?") { tab.click("Leave") }
+    }
+    :other_tab => tab.store(:unsent, "chalk-marks-shift", none)
+  }
+}
+
+test "however and whenever a run's screen goes, no note begins afterward" {
+  set_time_limit(120s)
+  (setting, phase, exit) = (each(Setting.all), each(Phase.all), each(Exit.all))
+
+  // There's no way onward before the verdict, and another tab doesn't interrupt a drill.
+  if (phase, exit) == (:first_run, :onward) or (setting, exit) == (:drill, :other_tab) { return }
+  tab = open_tab("/?bench=42")
+  tab.set_frame_rate(5)
+  show_run(tab, setting)
+  shown_at = Clock.now()
+  if phase != :first_run { tab.click("Skip") }
+  if phase == :running_again { tab.click("Run again") }
+  wait(if phase == :bell_struck { 50ms } else { 1050ms })
+  expect notes_from(shown_at) != []
+
+  take_exit(tab, exit)
+  left_at = Clock.now()
+  wait(6s)
+  expect tab.count(css(".by-hand")) == 0 and notes_from(left_at) == []
 }

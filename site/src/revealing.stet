@@ -29,6 +29,7 @@ fn run_ms(attempt: Attempt) -> F64 {
 // `onward` names the button that leaves this screen, and any `remark` comes with the verdict.
 pub view Revealing(attempt: Attempt, onward: Str, remark: Text? = none, on.verdict, on.leave) {
   var step = 0
+  var is_running = false
   var is_judged = false
   var is_focus_on_slate = false
   live last_step = crank_turns(attempt) * steps_per_turn
@@ -47,15 +48,21 @@ pub view Revealing(attempt: Attempt, onward: Str, remark: Text? = none, on.verdi
   fn judge() {
     if @is_judged { return }
     @is_judged = true
-    sound.bell(attempt.grade())
     on.verdict()
 
     // Someone who has gone to the crank's controls is left to use them.
     if not @is_focus_on_slate { Window.focus("onward") }
   }
 
-  action run() {
-    restart if running
+  // What makes a sound is a task, which stops when this screen goes. An action would play on.
+  task ring_bell {
+    run while @is_judged
+
+    await sound.bell(attempt.grade())
+  }
+
+  task turn_crank {
+    run while @is_running
 
     start = await Window.next_frame()
     var progress = 0.0
@@ -71,11 +78,16 @@ pub view Revealing(attempt: Attempt, onward: Str, remark: Text? = none, on.verdi
       @step = next
     }
 
-    judge()
+    stop_at(@last_step)
+  }
+
+  fn run() {
+    @is_running = true
+    turn_crank.restart()
   }
 
   fn stop_at(chosen: Int) {
-    run.stop()
+    @is_running = false
     @step = chosen
     judge()
   }

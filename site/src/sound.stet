@@ -3,9 +3,10 @@ import browser
 import ./saved
 import ./scoring { Grade }
 
-// Every note goes through this, so that a test can listen.
+// Every note goes through this, so that a test can listen. A note begins at once, so none is left
+// waiting when the code that played it is stopped.
 pub port Speaker {
-  play(frequency: F64, volume: F64, seconds: F64, delay: F64)
+  play(frequency: F64, volume: F64, seconds: F64)
 }
 
 // A browser allows sound only after a click or a key press, so this is made for the first note.
@@ -14,10 +15,10 @@ var audio: AudioContext? = none
 pub data WebAudio {}
 
 pub WebAudio is Speaker {
-  fn play(self, frequency: F64, volume: F64, seconds: F64, delay: F64) {
+  fn play(self, frequency: F64, volume: F64, seconds: F64) {
     if sound.audio is none and window.supports("AudioContext") { sound.audio = AudioContext() }
     context = sound.audio else return
-    start = context.current_time + delay
+    start = context.current_time
     tone = OscillatorNode(context, frequency: frequency, type: :triangle)
     fade = GainNode(context)
     fade.gain.set_value_at_time(volume, start)
@@ -29,8 +30,8 @@ pub WebAudio is Speaker {
   }
 }
 
-fn note(frequency: F64, volume: F64, seconds: F64, delay: F64 = 0.0) {
-  if not saved.is_muted { Speaker.play(frequency, volume, seconds, delay) }
+fn note(frequency: F64, volume: F64, seconds: F64) {
+  if not saved.is_muted { Speaker.play(frequency, volume, seconds) }
 }
 
 pub fn ratchet() { note(1900.0, 0.03, 0.02) }
@@ -44,5 +45,8 @@ pub fn bell(grade: Grade) {
     :wrong_way | :unanswered => [329.6, 246.9]
   }
 
-  for i, frequency in tune { note(frequency, 0.09, 0.9, delay: 0.11 * F64(i)) }
+  for frequency in tune {
+    note(frequency, 0.09, 0.9)
+    await sleep(110ms)
+  }
 }

@@ -6,9 +6,8 @@ data Note { frequency: F64, begins: Moment }
 shared type Listener { notes: List<Note> = [] }
 
 Listener is Speaker {
-  fn play(edit self, frequency: F64, _volume: F64, _seconds: F64, delay: F64) {
-    delay_ms = (1000.0 * delay).round().to_int() else panic("that's no delay")
-    @notes.push(Note { frequency, begins: Clock.now() + 1ms * delay_ms })
+  fn play(edit self, frequency: F64, _volume: F64, _seconds: F64) {
+    @notes.push(Note { frequency, begins: Clock.now() })
   }
 }
 

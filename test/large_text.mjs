@@ -1,0 +1,74 @@
+#!/usr/bin/env node
+// On a phone whose browser has large text, a round can be read and answered without scrolling.
+import assert from "node:assert/strict";
+import { withBrowser } from "./lib/browser.mjs";
+
+const windows = [[360, 640], [390, 664]];
+
+// The size of the question in those windows, when the browser's text is the ordinary 16 pixels.
+const ordinaryQuestion = 14.72;
+
+// Runs in the page, and lists what's wrong with the round that's showing.
+function faults(isTimed, leastQuestion) {
+  const all = (selector) => [...document.querySelectorAll(selector)];
+  const parts = all(
+    ".bench, hgroup, .carried, .countdown, .prompt, .readout, #round input, .scale, button:not(dialog *)",
+  );
+  const found = [];
+  for (const part of parts) {
+    const { left, right, top, bottom, width, height } = part.getBoundingClientRect();
+    const name = part.ariaLabel ?? part.textContent;
+    const [x, y] = [left + width / 2, top + height / 2];
+    const edges = [[x, top + 1], [x, bottom - 1], [left + 1, y], [right - 1, y]];
+    if (!edges.every((spot) => part.contains(document.elementFromPoint(...spot)))) {
+      found.push(`"${name}" is covered or cut off`);
+    }
+    if (part.scrollWidth > part.clientWidth + 1) found.push(`"${name}" spills out`);
+    if (part.matches("input, button") && Math.min(width, height) < 24) found.push(`"${name}" is tiny`);
+    if (part.matches(".bench") && height < 150) found.push("the machine is tiny");
+  }
+
+  if (scrollY > 0 || all(".ticket")[0].scrollTop > 0) found.push("it has scrolled");
+  if (all(".countdown").length !== Number(isTimed)) found.push("the clock is wrong");
+  if (![1, 12].includes(all("#round input").length)) found.push("a control is missing");
+  if (parseFloat(getComputedStyle(all(".prompt")[0]).fontSize) <= leastQuestion) {
+    found.push("the question is no larger than usual");
+  }
+  return found;
+}
+
+async function checkWindows(browser, isTimed) {
+  for (const [width, height] of windows) {
+    await browser.send("Emulation.setDeviceMetricsOverride", {
+      width, height, deviceScaleFactor: 1, mobile: true,
+    });
+    const found = await browser.run(faults, isTimed, browser.textSize > 16 ? ordinaryQuestion : 0);
+    const round = await browser.textOf("hgroup");
+    assert.equal(found.join(", "), "", `${round}, ${width} by ${height}, ${browser.textSize}px: ${found}`);
+  }
+}
+
+// A round is checked with no guess, and with the guess that takes the most words.
+async function checkRound(browser, { isTimed = false, isMeeting = false } = {}) {
+  await browser.until("a question", () => document.querySelector("#round") !== null);
+  await checkWindows(browser, isTimed);
+  await browser.choose(isMeeting ? 12 : -288);
+  await checkWindows(browser, isTimed);
+  await browser.press("Turn the crank");
+  await browser.press("Skip");
+}
+
+async function checkShift(browser, isTimed) {
+  await browser.visit("/?bench=62");
+  await browser.press(isTimed ? "Start a shift" : "Practice without the clock");
+  for (let round = 1; round <= 10; round++) {
+    if (isTimed && round > 1) assert.equal(await browser.textOf(".carried"), "5 seconds carried over");
+    await checkRound(browser, { isTimed, isMeeting: [4, 7, 9].includes(round) });
+    await browser.press(round < 10 ? "Next round" : "See the day book");
+  }
+  await browser.press("Back to the start");
+}
+
+for (const textSize of [20, 24]) {
+  await withBrowser((browser) => checkShift(browser, true), { textSize });
+}

@@ -69,6 +69,23 @@ async function checkShift(browser, isTimed) {
   await browser.press("Back to the start");
 }
 
-for (const textSize of [20, 24]) {
-  await withBrowser((browser) => checkShift(browser, true), { textSize });
+// A drill's rounds differ only in their machines, so its first will do.
+async function checkDrills(browser) {
+  for (const slip of ["Wrong direction", "Reversed ratio", "Missed axle", "Sizes ignored", "Stage skipped"]) {
+    await browser.press("Your slips");
+    await browser.press(`Drill: ${slip}`);
+    await checkRound(browser);
+    await browser.press("Back to the start");
+  }
+}
+
+async function checkEverything(browser) {
+  await checkShift(browser, true);
+  await checkShift(browser, false);
+  await checkDrills(browser);
+}
+
+// Three browsers run at a time.
+for (const sizes of [[16, 17, 18], [19, 20, 21], [22, 23, 24]]) {
+  await Promise.all(sizes.map((textSize) => withBrowser(checkEverything, { textSize })));
 }

@@ -218,6 +218,13 @@ main input[type="range"]::-moz-range-thumb {
   .ticket h2 { font-size: 1.25rem; }
 }
 
+/* Large text on a phone. A query's rem is the browser's text size, so no width passes this while
+   that's the ordinary 16 pixels. */
+@media (max-width: min(26rem, (1rem - 16px) * 1000)) and (max-height: 40rem) and (orientation: portrait) {
+  .workshop:has(.progress) { --ticket-padding: 12px; --slate-height: 36dvh; min-height: 0; }
+  .eyebrow { font-size: max(12.5px, 0.65rem); letter-spacing: 0; }
+}
+
 /* A phone on its side. */
 @media (max-height: 32rem) and (orientation: landscape) {
   :root { --ticket-padding: 0.6rem; --font-size: 14px; }

@@ -11,9 +11,7 @@ const ordinaryQuestion = 14.72;
 // Runs in the page, and lists what's wrong with the round that's showing.
 function faults(isTimed, leastQuestion) {
   const all = (selector) => [...document.querySelectorAll(selector)];
-  const parts = all(
-    ".bench, hgroup, .carried, .countdown, .prompt, .readout, #round input, .scale, button:not(dialog *)",
-  );
+  const parts = all(".bench, hgroup, .carried, .countdown, .prompt, .readout, .scale, .score, input, button");
   const found = [];
   for (const part of parts) {
     const { left, right, top, bottom, width, height } = part.getBoundingClientRect();
@@ -30,7 +28,7 @@ function faults(isTimed, leastQuestion) {
 
   if (scrollY > 0 || all(".ticket")[0].scrollTop > 0) found.push("it has scrolled");
   if (all(".countdown").length !== Number(isTimed)) found.push("the clock is wrong");
-  if (![1, 12].includes(all("#round input").length)) found.push("a control is missing");
+  if (![1, 12].includes(all("input").length)) found.push("a control is missing");
   if (parseFloat(getComputedStyle(all(".prompt")[0]).fontSize) <= leastQuestion) {
     found.push("the question is no larger than usual");
   }
@@ -49,21 +47,24 @@ async function checkWindows(browser, isTimed) {
 }
 
 // A round is checked with no guess, and with the guess that takes the most words.
-async function checkRound(browser, { isTimed = false, isMeeting = false } = {}) {
+async function checkRound(browser, { isTimed = false, isMeeting = false, answer = 100 } = {}) {
   await browser.until("a question", () => document.querySelector("#round") !== null);
   await checkWindows(browser, isTimed);
   await browser.choose(isMeeting ? 12 : -288);
   await checkWindows(browser, isTimed);
-  await browser.press("Turn the crank");
-  await browser.press("Skip");
+  await browser.guess(answer);
 }
 
+// Bench 62 always carries five seconds. These are bench 42's answers, which give the widest score.
+const answers = [-67, 125, 44, 3, 120, -104, 2, -48, 3, 75];
+
 async function checkShift(browser, isTimed) {
-  await browser.visit("/?bench=62");
+  await browser.visit(isTimed ? "/?bench=62" : "/?bench=42");
   await browser.press(isTimed ? "Start a shift" : "Practice without the clock");
   for (let round = 1; round <= 10; round++) {
     if (isTimed && round > 1) assert.equal(await browser.textOf(".carried"), "5 seconds carried over");
-    await checkRound(browser, { isTimed, isMeeting: [4, 7, 9].includes(round) });
+    const isMeeting = [4, 7, 9].includes(round);
+    await checkRound(browser, { isTimed, isMeeting, answer: answers[round - 1] });
     await browser.press(round < 10 ? "Next round" : "See the day book");
   }
   await browser.press("Back to the start");
@@ -80,6 +81,7 @@ async function checkDrills(browser) {
 }
 
 async function checkEverything(browser) {
+  await browser.send("Emulation.setTouchEmulationEnabled", { enabled: true });
   await checkShift(browser, true);
   await checkShift(browser, false);
   await checkDrills(browser);

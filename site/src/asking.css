@@ -87,19 +87,3 @@ footer { gap: 0.85rem; }
 @media (min-width: 52.01rem) and (min-height: 52rem) {
   .reminder { display: block; }
 }
-
-/* Large text on a phone. The question stays large, and the machine takes what the ticket leaves. */
-@media (max-width: min(26rem, (1rem - 16px) * 1000)) and (max-height: 40rem) and (orientation: portrait) {
-  main { display: flex; flex-direction: column; gap: 8px; }
-  .slate { flex: 1 1 0; min-height: 160px; }
-  .ledge, .tip { display: none; }
-  .ticket { flex: 0 1 auto; gap: 6px; }
-  .ticket > header h2 { font-size: max(17px, 0.85rem); }
-  .carried, .scale { font-size: max(13px, 0.65rem); }
-  .prompt, .readout { font-size: max(17px, 0.85rem); line-height: 1.2; }
-  footer { gap: 5px; }
-  .turn-picker { gap: 5px; }
-  .turn-picker label { height: 40px; font-size: max(18px, 0.95rem); }
-  .travel-slider input[type="range"] { height: 36px; }
-  .ticket > footer button { min-height: 46px; font-size: max(17px, 0.85rem); }
-}

@@ -19,9 +19,3 @@ span {
   .countdown { width: 3rem; }
   span { font-size: 1.1rem; }
 }
-
-/* Large text on a phone. */
-@media (max-width: min(26rem, (1rem - 16px) * 1000)) and (max-height: 40rem) and (orientation: portrait) {
-  .countdown { width: 54px; }
-  span { font-size: 21px; }
-}

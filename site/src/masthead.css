@@ -22,9 +22,3 @@ button:focus-visible { outline-color: var(--brass); }
   .pip { width: 0.5rem; height: 0.5rem; border-width: 1px; }
   .score { font-size: 0.85rem; }
 }
-
-/* With large text on a phone, the title gives way to the score, and only a screen reader has it. */
-@media (max-width: min(26rem, (1rem - 16px) * 1000)) and (max-height: 40rem) and (orientation: portrait) {
-  header:has(.progress) h1 { position: absolute; clip-path: inset(50%); }
-  .progress { margin-left: auto; }
-}

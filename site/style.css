@@ -160,7 +160,11 @@ dialog button:not(.primary, .danger) { background: #e5d6b2; }
 .ledger th { background: none; color: var(--faded-ink); font-size: 0.78rem; font-weight: 400; letter-spacing: 0.1em; text-transform: uppercase; }
 .ledger tr:has(.blamed) td { background: rgb(200 60 30 / 0.1); }
 .ledger .stage-ratio { font-weight: 700; }
+
+/* A data table reaches a little past its box, which is more than a narrow ticket has to spare. */
+.day-book { margin-inline: 0; padding-inline: 0; }
 .day-book td { padding-block: 0.45rem; }
+.day-book :is(th, td, button) { white-space: normal; }
 .day-book td.guess { color: var(--blue-ink); }
 .day-book tr > :nth-child(4) { padding-left: 1.4rem; }
 .day-book td.earned { font-weight: 700; }
@@ -168,6 +172,13 @@ dialog button:not(.primary, .danger) { background: #e5d6b2; }
 @media (max-width: 40rem) {
   .day-book tr > :nth-child(4) { display: none; }
   .ledger th { letter-spacing: 0; }
+}
+
+/* The titles wrap before a guess does. In a wide typeface, they may have to break a word. */
+@media (max-width: 24rem) {
+  .day-book :is(th, td) { padding-inline: 0.2rem; }
+  .day-book td.guess { width: 3.8rem; }
+  .day-book button { overflow-wrap: anywhere; }
 }
 
 /* The look fills a slider up to its thumb, which would mislead on one that starts in the middle. */

@@ -1,5 +1,5 @@
 main.summary {
-  grid-template: auto / minmax(17rem, 21rem) minmax(0, 43rem);
+  grid-template: auto / minmax(17rem, 21rem) minmax(29rem, 43rem);
   place-content: safe center;
   overflow-y: auto;
 }

@@ -137,10 +137,13 @@ class Browser {
     }, notches);
   }
 
-  // Gives a guess, and skips to its verdict.
+  // Gives a guess, and skips to its verdict. On a slow machine, the run may be over already.
   async guess(notches) {
     await this.choose(notches);
     await this.press("Turn the crank");
-    await this.press("Skip");
+    await this.until("the verdict", () => {
+      [...document.querySelectorAll("button")].find((it) => it.textContent === "Skip")?.click();
+      return document.querySelector("#onward:enabled") !== null;
+    });
   }
 }

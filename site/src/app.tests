@@ -1,6 +1,6 @@
 import test_tabs { BrowserTab, css, open_tab, role, wait }
 import ./helpers {
-  guess_meeting, guess_travel, pass_rounds, pass_to_day_book, play_shift, start_shift, text_of,
+  guess_travel, pass_rounds, pass_to_day_book, play_rounds, play_shift, start_shift, text_of,
   total_shown,
 }
 
@@ -77,11 +77,7 @@ test "the best shift is remembered, and a worse one doesn't replace it" {
   (best, bench) = (total_shown(tab), text_of(tab, ".result .eyebrow"))
   expect text_of(tab, ".best") == "Your best against the clock is {best}."
   tab.click("Start another shift")
-  for i in 0..10 {
-    if i is 3 | 6 | 8 { guess_meeting(tab, 12) } else { guess_travel(tab, 1) }
-    tab.click(if i < 9 { "Next round" } else { "See the day book" })
-  }
-
+  play_rounds(tab, [1, 1, 1, 12, 1, 1, 12, 1, 12, 1])
   expect total_shown(tab) < best and text_of(tab, ".result .eyebrow") != bench
   tab.visit("/")
   expect text_of(tab, ".note") == "Your best is {best} of 1000."

@@ -1,11 +1,13 @@
 // Spare seconds are carried into the next round. These tests play bench 62, whose rounds have 12,
 // 16, 16, 15, 16, 20, 19, 24, 23 and 28 seconds of their own, and teeth enough for five more.
 import test_tabs { BrowserTab, css, open_tab, wait }
-import ./helpers { guess_meeting, guess_travel, pass_rounds, start_shift, text_of }
+import ./helpers {
+  go_on, guess_meeting, guess_travel, pass_rounds, play_rounds, shift_key, start_drill, start_shift,
+  text_of,
+}
 
 with test_tabs
 
-const go_on = "Go on with your shift"
 const five_carried = "5 seconds carried over"
 
 // This stops at the guess's run.
@@ -104,8 +106,7 @@ test "quick guesses carry five seconds into every round, and none into another s
     seconds = [12, 21, 21, 20, 21, 25, 24, 29, 28, 33][i]
     check_begins_with(tab, seconds, if i == 0 { "" } else { five_carried })
     wait(1900ms)
-    if i is 3 | 6 | 8 { guess_meeting(tab, guess) } else { guess_travel(tab, guess) }
-    tab.click(css("#onward"))
+    play_rounds(tab, [guess], from: i + 1)
   }
 
   expect text_of(tab, ".total") == "1000 of 1000"
@@ -126,7 +127,7 @@ test "a shift that was saved before seconds were carried goes on with none" {
   tab = open_tab("/")
   tab.click("Turn the sound off")
   older = `{"bench":62,"is_timed":true,"deal":"from_link","guesses":[-167],"place":"revealing"}`
-  tab.store(:unsent, "chalk-marks-shift", older)
+  tab.store(:unsent, shift_key, older)
   tab.reload()
   tab.click(go_on)
   next_round(tab)
@@ -144,8 +145,7 @@ test "practice carries nothing" {
 test "a drill carries nothing, and leaves a kept shift's seconds alone" {
   tab = guess_first_round_after(2s)
   tab.reload()
-  tab.click("Your slips")
-  tab.click("Drill: Wrong direction")
+  start_drill(tab, :wrong_way)
   pass_rounds(tab, 1)
   expect text_of(tab, ".eyebrow, .carried, .countdown") == "Round 2 of 5"
   tab.click("Back to the start")

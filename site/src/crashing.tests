@@ -1,12 +1,10 @@
 // What the first screen says outlasts a crash. test/crash.mjs kills a real browser.
 import json
-import test_tabs { BrowserTab, open_blank_tab, open_tab }
+import test_tabs { BrowserTab, open_tab }
 import ./bookmark { Bookmark, Place }
-import ./helpers { text_of }
+import ./helpers { go_on, open_with, settings_key, shift_key, text_of }
 
 with test_tabs
-
-const shift_key = "chalk-marks-shift"
 
 // Nine guesses on bench 42, and what they earn.
 type Form = poor | fair | good
@@ -31,21 +29,13 @@ fn shift_at(guesses: List<Int>, place: Place) -> Text {
 // Chromium.
 fn finish_shift(tab: BrowserTab, form: Form) {
   tab.store(:unsent, shift_key, shift_at(guesses_in(form), :asking(0, 0)))
-  tab.click("Go on with your shift")
-}
-
-fn open_with(settings: Str?) -> BrowserTab {
-  tab = open_blank_tab()
-  tab.store(:local, "chalk-marks", settings)
-  tab.visit("/")
-  tab.set_frame_rate(1)
-  tab
+  tab.click(go_on)
 }
 
 // A crash may undo any write that isn't in `:unsent`, so this undoes all since `open_with`.
 fn crash(tab: BrowserTab, settings: Str?) {
   for key in tab.stored_keys(:local) { tab.store(:local, key, none, is_heard: false) }
-  tab.store(:local, "chalk-marks", settings, is_heard: false)
+  tab.store(:local, settings_key, settings, is_heard: false)
   tab.reload()
 }
 
@@ -62,7 +52,7 @@ test "whatever comes before a crash, the best score and the sound setting outlas
 ) {
   set_time_limit(120s)
   settings: Text? = if has_settings { `{"best_total":212,"is_muted":true}` } else { none }
-  tab = open_with(settings)
+  tab = open_with(settings, frame_rate: 1)
   var best: Int? = if has_settings { 212 } else { none }
   var is_muted = has_settings
   for step in steps + [Step.crashing] {
@@ -89,7 +79,7 @@ test "whatever comes before a crash, the best score and the sound setting outlas
 }
 
 test "a finished shift that outlasted its best score gives it back, for good" {
-  tab = open_with(each(none, some(`{"best_total":212}`)))
+  tab = open_with(each(none, some(`{"best_total":212}`)), frame_rate: 1)
   tab.store(:unsent, shift_key, shift_at(guesses_in(:good) + [0], :summary))
   check_best(tab, 552)
   tab.click("Start a shift")
@@ -98,13 +88,13 @@ test "a finished shift that outlasted its best score gives it back, for good" {
 }
 
 test "a best score from before the page was updated outlasts a crash once it's been shown" {
-  tab = open_with(`{"best_total":212}`)
+  tab = open_with(`{"best_total":212}`, frame_rate: 1)
   crash(tab, none)
   check_best(tab, 212)
 }
 
 test "tabs show each other's best score and sound setting, and a worse shift lowers neither's best" {
-  (first, second) = (open_with(none), open_tab("/"))
+  (first, second) = (open_with(none, frame_rate: 1), open_tab("/"))
   finish_shift(first, :good)
   first.click("Turn the sound off")
   check_best(second, 552)
@@ -119,7 +109,7 @@ test "tabs show each other's best score and sound setting, and a worse shift low
 // written by then.
 test "a shift that's started just after a crash doesn't keep the best score from coming back" {
   settings = `{"best_total":212,"is_muted":true}`
-  tab = open_with(settings)
+  tab = open_with(settings, frame_rate: 1)
   finish_shift(tab, :good)
   taken = tab.stored_keys(:unsent).map(key => (key, tab.stored(:unsent, key)))
   for (key, _) in taken { tab.store(:unsent, key, none, is_heard: false) }

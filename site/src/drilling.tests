@@ -1,6 +1,9 @@
-import test_tabs { BrowserTab, css, open_blank_tab, open_tab, role, wait }
+import test_tabs { BrowserTab, css, open_tab, role, wait }
 import ./blame { Slip }
-import ./helpers { book_shown, guess_travel, pass_rounds, play_shift, start_shift, text_of }
+import ./helpers {
+  book_shown, go_on, guess_travel, open_with, pass_rounds, play_rounds, play_shift, quiet_settings,
+  settings_key, start_drill, start_shift, text_of,
+}
 import ./ratio { Ratio }
 import ./readings
 import ./train { Link, Stage, Teeth }
@@ -16,21 +19,6 @@ LowestDraw is Random {
 }
 
 with test_tabs, Random = LowestDraw {}
-
-const go_on = "Go on with your shift"
-
-fn open_quietly(address: Str = "/", browser: Str = "tab") -> BrowserTab {
-  tab = open_blank_tab(browser: browser)
-  tab.store(:local, "chalk-marks", `{"best_total":700,"is_muted":true}`)
-  tab.visit(address)
-  tab.set_frame_rate(10)
-  tab
-}
-
-fn start_drill(tab: BrowserTab, slip: Slip) {
-  tab.click("Your slips")
-  tab.click("Drill: {slip.title}")
-}
 
 fn finish_drill(tab: BrowserTab) {
   pass_rounds(tab, 4)
@@ -52,7 +40,7 @@ fn stage_named(name: Str, detail: Str) -> Stage? {
 
 // The trains of a page's first drill, as its ledgers give them.
 fn scout(slip: Slip) -> List<List<Stage>> {
-  tab = open_quietly(browser: "scout")
+  tab = open_with(quiet_settings, browser: "scout")
   start_drill(tab, slip)
   var trains = List<List<Stage>>()
   for _ in 0..5 {
@@ -78,7 +66,7 @@ fn trap_text(stages: [Stage], slip: Slip) -> Text {
 }
 
 test "case 6: a trap's figure is caught, and any other guess is told where a trap was" {
-  tab = open_quietly()
+  tab = open_with(quiet_settings)
   tab.click("Your slips")
   before = book_shown(tab)
   tab.click("Drill: Missed axle")
@@ -116,7 +104,7 @@ test "case 6: a trap's figure is caught, and any other guess is told where a tra
 
 test "only a right guess is told that it wasn't caught" {
   trains = scout(:wrong_way)
-  tab = open_quietly()
+  tab = open_with(quiet_settings)
   start_drill(tab, :wrong_way)
   for i, stages in trains {
     (answer, told) = (hundredths_of(stages), trap_text(stages, :wrong_way))
@@ -138,7 +126,7 @@ test "a drill names its slip, has no clock, and gives away no stage until the ve
   set_time_limit(120s)
   slip = each(Slip.all)
   trains = scout(slip)
-  tab = open_quietly()
+  tab = open_with(quiet_settings)
   start_drill(tab, slip)
   wait(1m)
   expect text_of(tab, ".eyebrow, h2, .tip") == "Round 1 of 5 | Drill: {slip.title} | {slip.advice}"
@@ -156,7 +144,7 @@ test "whichever slip is drilled, a player who always makes it is always caught" 
   set_time_limit(120s)
   slip = each(Slip.all)
   trains = scout(slip)
-  tab = open_quietly()
+  tab = open_with(quiet_settings)
   start_drill(tab, slip)
   for stages in trains {
     (_, figure) = readings.traps_for(stages, slip).last() else panic("there's no trap")
@@ -169,7 +157,7 @@ test "whichever slip is drilled, a player who always makes it is always caught" 
 
 test "each slip has its last finished drill, until the book is cleared" {
   trains = scout(:skipped)
-  tab = open_quietly()
+  tab = open_with(quiet_settings)
   start_drill(tab, :skipped)
   for stages in trains[..4] {
     guess_travel(tab, hundredths_of(stages))
@@ -214,7 +202,7 @@ test "with full storage a drill plays to its end, and what was saved survives" {
 }
 
 test "drilling again deals other machines for the same slip, and starts from nothing" {
-  tab = open_quietly()
+  tab = open_with(quiet_settings)
   start_drill(tab, :skipped)
   first = tab.attribute(css(".bench"), "viewBox")
   finish_drill(tab)
@@ -225,12 +213,9 @@ test "drilling again deals other machines for the same slip, and starts from not
 }
 
 test "case 7: drills leave a kept shift, its link and the best score alone" {
-  tab = open_quietly(address: "/?bench=42")
+  tab = open_with(quiet_settings, address: "/?bench=42")
   tab.click("Start a shift")
-  for guess in [-67, 125] {
-    guess_travel(tab, guess)
-    tab.click("Next round")
-  }
+  play_rounds(tab, [-67, 125])
 
   // Round 3 has 21 seconds, with those that were carried over.
   wait(11s)
@@ -241,7 +226,7 @@ test "case 7: drills leave a kept shift, its link and the best score alone" {
   pass_rounds(tab, 1)
   tab.click("Back to the start")
   expect tab.address() == "/?bench=42" and tab.is_visible("You've been challenged to bench No. 42.")
-  expect tab.stored(:local, "chalk-marks") == `{"best_total":700,"is_muted":true}`
+  expect tab.stored(:local, settings_key) == quiet_settings
   tab.click(go_on)
   expect text_of(tab, ".eyebrow") == "Round 3 of 10" and text_of(tab, ".score") == "200 points"
   wait(8950ms)
@@ -294,7 +279,7 @@ test "a drill and a shift in another tab go on side by side" {
 }
 
 test "a drill can be reached, played and left by the keyboard alone" {
-  tab = open_quietly()
+  tab = open_with(quiet_settings)
   for key in ["tab", "tab", "enter", "tab", "tab", "tab", "enter"] { tab.press(key) }
   for round in 1..=5 {
     expect text_of(tab, ".eyebrow, h2") == "Round {round} of 5 | Drill: Reversed ratio"
@@ -312,7 +297,7 @@ test "a drill can be reached, played and left by the keyboard alone" {
 
 test "nothing that's pressed at random in a drill breaks the page" {
   set_time_limit(120s)
-  tab = open_quietly()
+  tab = open_with(quiet_settings)
   start_drill(tab, :upside_down)
   pass_rounds(tab, 3)
   tab.run_random_steps(40)

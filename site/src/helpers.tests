@@ -10,7 +10,32 @@
 //    8  mesh 30:40, mesh 32:40, belt 16:12, mesh 24:40                  -12/25
 //    9  mesh 40:30, crossed 15:20, mesh 32:24                           meet after 3
 //   10  crossed 15:20, mesh 36:45, idler 45:30, belt 20:12, mesh 20:40  3/4
-import test_tabs { BrowserTab, css, open_tab }
+import test_tabs { BrowserTab, css, open_blank_tab, open_tab }
+import ./blame { Slip }
+
+pub const go_on = "Go on with your shift"
+
+// These aren't taken from the code, so a key that's changed there fails the tests.
+pub const settings_key = "chalk-marks"
+pub const shift_key = "chalk-marks-shift"
+pub const book_key = "chalk-marks-book"
+
+// A best score of 700 and the sound off, as an older page saved them.
+pub const quiet_settings = `{"best_total":700,"is_muted":true}`
+
+// Opens the page in a browser that has these settings saved.
+pub fn open_with(
+  settings: Str?,
+  address: Str = "/",
+  browser: Str = "tab",
+  frame_rate: Int = 10,
+) -> BrowserTab {
+  tab = open_blank_tab(browser: browser)
+  tab.store(:local, settings_key, settings)
+  tab.visit(address)
+  tab.set_frame_rate(frame_rate)
+  tab
+}
 
 pub fn start_shift(button: Str = "Start a shift", address: Str = "/?bench=42") -> BrowserTab {
   tab = open_tab(address)
@@ -20,6 +45,11 @@ pub fn start_shift(button: Str = "Start a shift", address: Str = "/?bench=42") -
   tab.click("Turn the sound off")
   tab.click(button)
   tab
+}
+
+pub fn start_drill(tab: BrowserTab, slip: Slip) {
+  tab.click("Your slips")
+  tab.click("Drill: {slip.title}")
 }
 
 pub fn text_of(tab: BrowserTab, selector: Str) -> Text { tab.texts(css(selector)).join(" | ") }
@@ -58,13 +88,19 @@ pub fn guess_meeting(tab: BrowserTab, turns: Int) {
   tab.click("Skip")
 }
 
+// Gives these guesses in turn, and goes on from each. Rounds are numbered as on the page, from 1.
+pub fn play_rounds(tab: BrowserTab, guesses: [Int], from: Int = 1) {
+  for i, guess in guesses {
+    round = from + i
+    if round is 4 | 7 | 9 { guess_meeting(tab, guess) } else { guess_travel(tab, guess) }
+    tab.click(if round < 10 { "Next round" } else { "See the day book" })
+  }
+}
+
 // Plays all ten rounds. They earn 100, 0, 0, 100, 90, 100, 42, 20, 100 and 70 points, or 622 in
 // all.
 pub fn play_shift(tab: BrowserTab) {
-  for i, guess in [-67, -125, 150, 3, 108, -104, 3, -87, 3, 60] {
-    if i is 3 | 6 | 8 { guess_meeting(tab, guess) } else { guess_travel(tab, guess) }
-    tab.click(if i < 9 { "Next round" } else { "See the day book" })
-  }
+  play_rounds(tab, [-67, -125, 150, 3, 108, -104, 3, -87, 3, 60])
 }
 
 // The slip book's counts, in the order that it has them.

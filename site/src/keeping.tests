@@ -1,22 +1,17 @@
 // The browser keeps a shift when its page goes away.
 import json
-import test_tabs { BrowserTab, css, open_blank_tab, open_tab, role, wait }
+import test_tabs { BrowserTab, css, open_tab, role, wait }
 import ./bookmark { Bookmark }
 import ./helpers {
-  guess_travel, pass_rounds, pass_to_day_book, play_shift, start_shift, text_of, total_shown,
+  go_on, guess_travel, open_with, pass_rounds, pass_to_day_book, play_rounds, play_shift,
+  quiet_settings, settings_key, shift_key, start_shift, text_of, total_shown,
 }
 
 with test_tabs
 
-const go_on = "Go on with your shift"
-const shift_key = "chalk-marks-shift"
-
 test "a round comes back from a reload with its points, its guess and its time" {
   tab = start_shift()
-  for guess in [-67, 125] {
-    guess_travel(tab, guess)
-    tab.click("Next round")
-  }
+  play_rounds(tab, [-67, 125])
 
   // Round 3 has 21 seconds, with those that were carried over.
   tab.type("Your guess", "44")
@@ -101,11 +96,8 @@ fn check_comes_back(tab: BrowserTab, absence: Absence) -> BrowserTab {
 fn start_part_way(is_timed: Bool, answered: Answered) -> BrowserTab {
   guesses = List.filled(answered, 3)
   kept = Bookmark { bench: 42, is_timed, deal: :from_link, guesses, place: :asking(0, 12_000) }
-  tab = open_blank_tab()
-  tab.store(:local, "chalk-marks", `{"is_muted": true}`)
-  tab.visit("/")
+  tab = open_with(`{"is_muted": true}`, frame_rate: 1)
   tab.store(:unsent, shift_key, json.encode(kept))
-  tab.set_frame_rate(1)
   tab.click(go_on)
   tab
 }
@@ -294,7 +286,7 @@ test "a tab that missed another's guess can do nothing more with the shift" {
 
   // The best is the other tab's total, and this one has noted none of its own.
   expect text_of(tab, ".note") == "Your best is {finished.shift().total()} of 1000."
-  expect tab.stored(:local, "chalk-marks") is none
+  expect tab.stored(:local, settings_key) is none
 }
 
 test "a question about leaving goes when another tab takes the shift" {
@@ -309,9 +301,7 @@ test "a question about leaving goes when another tab takes the shift" {
 
 test "with full storage or a kept shift that can't be read, the game plays and the rest survives" {
   is_full = each(true, false)
-  tab = open_blank_tab()
-  tab.store(:local, "chalk-marks", `{"best_total": 700, "is_muted": true}`)
-  tab.visit("/")
+  tab = open_with(quiet_settings)
   if is_full { tab.set_storage_full(true) } else { tab.store(:unsent, shift_key, `{"bench":`) }
   tab.visit("/?bench=42")
   expect text_of(tab, ".primary") == "Start a shift"

@@ -1,8 +1,9 @@
 // What a friend's link does to the next shift, and to the best score.
 import json
-import test_tabs { BrowserTab, open_blank_tab }
+import test_tabs { BrowserTab }
 import ./helpers {
-  guess_travel, pass_rounds, pass_to_day_book, play_shift, start_shift, text_of, total_shown,
+  go_on, guess_travel, open_with, pass_rounds, pass_to_day_book, play_shift, start_shift, text_of,
+  total_shown,
 }
 
 with test_tabs
@@ -21,9 +22,8 @@ test "only a timed shift on a bench dealt at random raises the best score" {
   set_time_limit(120s)
   (is_timed, is_linked) = (each(true, false), each(true, false))
   before: Int? = each(none, some(1), some(999))
-  tab = open_blank_tab()
-  tab.store(:local, "chalk-marks", json.fill(`{"best_total": ?, "is_muted": true}`, before))
-  tab.visit(if is_linked { "/?bench=7" } else { "/" })
+  settings = json.fill(`{"best_total": ?, "is_muted": true}`, before)
+  tab = open_with(settings, address: if is_linked { "/?bench=7" } else { "/" })
   tab.click(if is_timed { "Start a shift" } else { "Practice without the clock" })
   pass_to_day_book(tab)
   total = total_shown(tab)
@@ -84,7 +84,7 @@ test "a link is offered beside a kept shift, and has no say in whether that coun
   pass_rounds(tab, 1)
   tab.visit(reopened_at)
   expect tab.is_visible("You've been challenged to bench No. 7.") == (reopened_at != "/")
-  tab.click("Go on with your shift")
+  tab.click(go_on)
   pass_to_day_book(tab, rounds_left: 9)
   expect (text_of(tab, ".best") != "") == (began_at == "/") and tab.address() == reopened_at
 }
@@ -93,7 +93,7 @@ test "going back to a finished shift's day book doesn't use up its link again" {
   tab = start_shift()
   play_shift(tab)
   tab.visit("/?bench=42")
-  tab.click("Go on with your shift")
+  tab.click(go_on)
   tab.click("Back to the start")
   check_link_is_offered(tab, true)
 }

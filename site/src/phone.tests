@@ -1,7 +1,7 @@
 // What has to show whole on a phone of 360 by 640.
 import test_tabs { BrowserTab, css, open_blank_tab }
 import ./blame { Slip }
-import ./helpers { guess_travel, pass_rounds, play_shift, start_shift }
+import ./helpers { guess_travel, open_with, pass_rounds, play_shift, start_shift }
 
 with test_tabs
 
@@ -15,10 +15,8 @@ fn check_shows_whole(tab: BrowserTab, selector: Str) {
 
 test "the first screen shows its four rules, whatever else it has to offer" {
   set_time_limit(120s)
-  tab = open_blank_tab()
+  tab = open_with(each(none, some(`{"best_total": 700}`)), address: each("/", "/?bench=42"))
   tab.resize(360, 640)
-  if each(false, true) { tab.store(:local, "chalk-marks", `{"best_total": 700}`) }
-  tab.visit(each("/", "/?bench=42"))
   if each(false, true) {
     tab.click("Start a shift")
     tab.reload()

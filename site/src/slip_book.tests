@@ -1,24 +1,15 @@
-import test_tabs { BrowserTab, css, open_blank_tab, open_tab, role, wait }
-import ./helpers { book_shown, guess_meeting, guess_travel, play_shift, start_shift, text_of }
+import test_tabs { BrowserTab, css, open_tab, role, wait }
+import ./helpers {
+  book_key, book_shown, go_on, guess_meeting, guess_travel, open_with, play_rounds, play_shift,
+  quiet_settings, settings_key, shift_key, start_shift, text_of,
+}
 
 with test_tabs
-
-const go_on = "Go on with your shift"
-const book_key = "chalk-marks-book"
 
 const empty_book = "0 right | 0 other misses"
   + " | Wrong direction 0 | Reversed ratio 0 | Missed axle 0 | Sizes ignored 0 | Stage skipped 0"
 
 fn usual_slip(tab: BrowserTab) -> Text { text_of(tab, ".usual .eyebrow, .usual h3") }
-
-// Gives these guesses on bench 42, from the round with this number on.
-fn give(tab: BrowserTab, first_round: Int, guesses: [Int]) {
-  for i, guess in guesses {
-    round = first_round + i
-    if round is 4 | 7 | 9 { guess_meeting(tab, guess) } else { guess_travel(tab, guess) }
-    tab.click(if round < 10 { "Next round" } else { "See the day book" })
-  }
-}
 
 fn book_after_reload(tab: BrowserTab) -> Text {
   tab.reload()
@@ -51,13 +42,13 @@ test "case 1: a miss that two kinds fit is an other miss, though its verdict nam
 
 test "case 2: a slip is the usual one until another draws level" {
   tab = start_shift()
-  give(tab, 1, [-150, 20, 25])
+  play_rounds(tab, [-150, 20, 25])
   tab.reload()
   tab.click("Your slips")
   expect usual_slip(tab) == "Your usual slip | Reversed ratio 3"
   tab.click("Back to the start")
   tab.click(go_on)
-  give(tab, 4, [3, 60, -42, 6, 80, 3, 150])
+  play_rounds(tab, [3, 60, -42, 6, 80, 3, 150], from: 4)
   expect text_of(tab, ".habit") == ""
   tab.click("Your slips")
   expect book_shown(tab)
@@ -107,7 +98,7 @@ test "case 4: the oldest guesses drop out after fifty" {
   expect usual_slip(tab) == "Your usual slip | Wrong direction 5"
   tab.click("Back to the start")
   tab.click("Practice without the clock")
-  give(tab, 1, [-150, 125])
+  play_rounds(tab, [-150, 125])
   expect book_after_reload(tab)
     == "25 right | 20 other misses"
       + " | Wrong direction 4 | Reversed ratio 1 | Missed axle 0 | Sizes ignored 0 | Stage skipped 0"
@@ -137,7 +128,7 @@ test "a guess whose time ran out as the page went is entered once, on going on" 
 test "a guess that comes to nothing, since another tab has the shift, isn't entered" {
   tab = start_shift(button: "Practice without the clock")
   tab.type("Your guess", "-67")
-  tab.store(:unsent, "chalk-marks-shift", none, is_heard: false)
+  tab.store(:unsent, shift_key, none, is_heard: false)
   tab.click("Turn the crank")
   expect book_after_reload(tab) == empty_book
 }
@@ -172,9 +163,7 @@ test "the book stays open when another tab takes the shift, and then leads to th
 
 test "a book that can't be read starts empty, and the rest survives" {
   too_many = List.filled(51, `"right"`).join(",")
-  tab = open_blank_tab()
-  tab.store(:local, "chalk-marks", `{"best_total": 700, "is_muted": true}`)
-  tab.visit("/")
+  tab = open_with(quiet_settings)
   tab.store(
     :unsent,
     book_key,
@@ -201,20 +190,20 @@ test "a book that can't be read starts empty, and the rest survives" {
 
 test "with full storage the game plays on, and the book keeps what it had" {
   tab = start_shift()
-  give(tab, 1, [-67])
+  play_rounds(tab, [-67])
   tab.set_storage_full(true)
-  give(tab, 2, [-125])
+  play_rounds(tab, [-125], from: 2)
   expect text_of(tab, ".eyebrow") == "Round 3 of 10" and tab.texts(role(:alert)).is_empty()
   expect book_after_reload(tab) == empty_book.replace("0 right", "1 right")
 }
 
 test "a guess that found no room is entered once when there's room again" {
   tab = start_shift()
-  give(tab, 1, [-67])
+  play_rounds(tab, [-67])
   tab.set_storage_full(true)
-  give(tab, 2, [-125])
+  play_rounds(tab, [-125], from: 2)
   tab.set_storage_full(false)
-  give(tab, 3, [150])
+  play_rounds(tab, [150], from: 3)
   expect book_after_reload(tab).starts_with("1 right | 1 other miss | Wrong direction 1 | ")
 }
 
@@ -229,16 +218,10 @@ test "an Enter that's held down on the way back from the book starts nothing" {
 }
 
 test "case 8: what was saved before there was a book survives it, and survives clearing it" {
-  (kept, shift) = (
-    `{"best_total":700,"is_muted":true}`,
-    `{"bench":42,"is_timed":true,"deal":"at_random",`
-      + `"guesses":[-67,125,44],"place":{"asking":[0,9500]}}`,
-  )
-
-  tab = open_blank_tab()
-  tab.store(:local, "chalk-marks", kept)
-  tab.visit("/")
-  tab.store(:unsent, "chalk-marks-shift", shift)
+  shift = `{"bench":42,"is_timed":true,"deal":"at_random",`
+    + `"guesses":[-67,125,44],"place":{"asking":[0,9500]}}`
+  tab = open_with(quiet_settings)
+  tab.store(:unsent, shift_key, shift)
   expect book_after_reload(tab) == empty_book
   tab.click("Back to the start")
   tab.click(go_on)
@@ -251,7 +234,7 @@ test "case 8: what was saved before there was a book survives it, and survives c
   expect book_shown(tab) == empty_book and book_after_reload(tab) == empty_book
   tab.click("Back to the start")
   expect text_of(tab, ".note") == "Your best is 700 of 1000."
-  expect tab.is_visible("Turn the sound on") and tab.stored(:local, "chalk-marks") == kept
+  expect tab.is_visible("Turn the sound on") and tab.stored(:local, settings_key) == quiet_settings
   tab.click(go_on)
   tab.click("Skip")
   expect text_of(tab, ".eyebrow").starts_with("Round 4") and text_of(tab, ".score") == "400 points"
@@ -259,7 +242,7 @@ test "case 8: what was saved before there was a book survives it, and survives c
 
 test "the book is only cleared on a yes, and even with full storage" {
   tab = start_shift()
-  give(tab, 1, [-67])
+  play_rounds(tab, [-67])
   before = book_after_reload(tab)
   tab.set_storage_full(each(false, true))
   answer = each("Keep it", "escape", "enter", "Clear")

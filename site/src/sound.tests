@@ -1,5 +1,5 @@
 import test_tabs { BrowserTab, css, open_tab, wait }
-import ./helpers { pass_rounds, pass_to_day_book, text_of }
+import ./helpers { pass_rounds, pass_to_day_book, shift_key, start_drill, text_of }
 
 // Each note that's been played, and when it begins.
 data Note { frequency: F64, begins: Moment }
@@ -24,11 +24,6 @@ fn turn_crank(tab: BrowserTab, hundredths: Int) {
   tab.type("Your guess", "{hundredths}")
   wait(100ms)
   tab.click("Turn the crank")
-}
-
-fn start_drill(tab: BrowserTab) {
-  tab.click("Your slips")
-  tab.click("Drill: Wrong direction")
 }
 
 test "a run that's watched to its end ratchets, and rings its bell once" {
@@ -62,7 +57,7 @@ test "case 7: the round after a run that was cut short is silent until its dial 
 test "case 8: a drill that's left as its machine runs makes no more sound" {
   tab = open_tab("/")
   tab.set_frame_rate(10)
-  start_drill(tab)
+  start_drill(tab, :wrong_way)
   turn_crank(tab, 50)
   tab.click("Back to the start")
   start = Clock.now()
@@ -75,7 +70,12 @@ type Phase = first_run | bell_struck | running_again
 type Exit = onward | house | other_tab
 
 fn show_run(tab: BrowserTab, setting: Setting) {
-  if setting == :drill { start_drill(tab) } else { tab.click("Practice without the clock") }
+  if setting == :drill {
+    start_drill(tab, :wrong_way)
+  } else {
+    tab.click("Practice without the clock")
+  }
+
   if setting == :last_round { pass_rounds(tab, 9) }
   if setting != :looking_back { return turn_crank(tab, -67) }
   pass_to_day_book(tab)
@@ -89,7 +89,7 @@ fn take_exit(tab: BrowserTab, exit: Exit) {
       tab.click("Back to the start")
       if tab.is_visible("Leave this shift?") { tab.click("Leave") }
     }
-    :other_tab => tab.store(:unsent, "chalk-marks-shift", none)
+    :other_tab => tab.store(:unsent, shift_key, none)
   }
 }
 

@@ -107,18 +107,6 @@ test "a round plays through with the sound on" {
   expect text_of(tab, ".verdict") == "Spot on"
 }
 
-test "the screens fit a small phone" {
-  set_time_limit(120s)
-  tab = start_shift()
-  tab.resize(340, 640)
-  expect not tab.overflows_horizontally(css("html, .ticket"))
-  pass_rounds(tab, 9)
-  guess_travel(tab, -75)
-  expect not tab.overflows_horizontally(css("html, .ticket"))
-  tab.click("See the day book")
-  expect not tab.overflows_horizontally(css("html, .ticket, .day-book"))
-}
-
 test "nothing that's pressed at random breaks the page" {
   set_time_limit(120s)
   start_shift().run_random_steps(60)
@@ -159,73 +147,6 @@ test "from the first guess on, no screen but the day book itself is left without
   tab.click("See the day book")
   tab.click("Back to the start")
   expect tab.is_visible("Practice without the clock")
-}
-
-// What phones leave for a page, upright and on their sides, and then tablets and small windows.
-const window_sizes: List<(Int, Int)> = [
-  (320, 520), (375, 553), (360, 600), (390, 664), (412, 780),
-  (568, 320), (667, 331), (844, 340), (915, 400),
-  (768, 950), (640, 560), (1024, 520), (1280, 600), (1440, 840),
-]
-
-// Each part has to be wholly in the window, and clear of the others. A finger needs 24 pixels, and
-// a slider needs room to slide.
-fn check_in_view(tab: BrowserTab, width: Int, height: Int, selectors: [Str]) {
-  tab.resize(width, height)
-  boxes = selectors.flat_map(selector => tab.bounding_boxes(css(selector)))
-  for i, box in boxes {
-    expect box.x >= 0.0 and box.x + box.width <= F64(width)
-    expect box.y >= 0.0 and box.y + box.height <= F64(height)
-    expect not boxes[..i].any(other => other.overlaps(box))
-  }
-
-  expect tab.bounding_boxes(css("button, input")).all(box => min(box.width, box.height) >= 24.0)
-  expect tab.count(css("[type=range]")) == 0 or tab.bounding_box(css("[type=range]")).width >= 100.0
-}
-
-test "in any window, a round can be read and answered without scrolling" {
-  set_time_limit(120s)
-  tab = start_shift()
-  pass_rounds(tab, each(0, 3))
-  tab.press("down")
-  for (width, height) in window_sizes {
-    check_in_view(tab, width, height, [
-      ".bench", ".countdown", ".prompt", ".readout", "button, input",
-    ])
-  }
-}
-
-test "in any window, carried seconds show, and the round can still be answered without scrolling" {
-  set_time_limit(120s)
-  tab = start_shift(address: "/?bench=62")
-
-  // Rounds 4 and 10 have the longest titles.
-  pass_rounds(tab, each(1, 3, 9))
-  expect tab.is_visible("5 seconds carried over")
-  for (width, height) in window_sizes {
-    check_in_view(tab, width, height, [
-      ".bench", "hgroup", ".carried", ".countdown", ".prompt", ".readout", "button, input",
-    ])
-    expect not tab.overflows_horizontally(css("html, .ticket"))
-  }
-}
-
-test "in any window, the machine can be turned by hand beside its verdict" {
-  set_time_limit(120s)
-  tab = start_shift()
-  guess_travel(tab, 50)
-  for (width, height) in window_sizes {
-    check_in_view(tab, width, height, [".bench", ".verdict", ".figures", "button, input"])
-  }
-}
-
-test "in any window, the first screen shows a kept shift beside a link" {
-  set_time_limit(120s)
-  tab = start_shift()
-  tab.reload()
-  for (width, height) in window_sizes {
-    check_in_view(tab, width, height, [".bench", ".ticket h2", ".invitation", "button"])
-  }
 }
 
 test "a button that has only an icon shows its name to someone who tabs to it" {

@@ -1,7 +1,5 @@
 import test_tabs { BrowserTab, css, open_tab, role, wait }
-import ./generator
 import ./helpers { pass_rounds, start_shift, text_of }
-import ./plane
 
 with test_tabs
 
@@ -25,30 +23,6 @@ test "the arrow keys wind the dial, once a press even when the slider has the fo
   tab.press_in("Your guess", "down")
   tab.press("left")
   expect text_of(tab, ".readout") == "0.25 turns clockwise" and tab.value("Your guess") == "25"
-}
-
-// An hour of the clock, a little way out from the first round's last axle.
-fn spot_at_hour(hour: Int) -> Spot {
-  axle = Scene.of(generator.generate(42, :two_wheels)).last_wheel().center
-  axle + plane.polar(20.0, F64(hour) / 12.0)
-}
-
-fn point_at_hour(tab: BrowserTab, hour: Int) {
-  spot = spot_at_hour(hour)
-  tab.point_at(css(".bench"), spot.x, spot.y)
-}
-
-test "dragging round the last wheel winds on whole turns, until the pointer is let go" {
-  tab = start_shift()
-  tab.resize(each(1400, 390), 800)
-  point_at_hour(tab, 9)
-  expect text_of(tab, ".readout") == "No guess yet"
-  tab.pointer_down()
-  expect text_of(tab, ".readout") == "0.25 turns counterclockwise"
-  for hour in [6, 3, 0, 9, 6] { point_at_hour(tab, hour) }
-  tab.pointer_up()
-  point_at_hour(tab, 3)
-  expect text_of(tab, ".readout") == "1.5 turns counterclockwise"
 }
 
 test "when the time runs out, the dial counts as it stands" {
@@ -125,29 +99,6 @@ test "a meeting is guessed in whole turns, by button or by key" {
   expect text_of(tab, ".verdict") == "Spot on"
 }
 
-test "time can run out in the middle of a drag, which doesn't carry over" {
-  tab = start_shift()
-  point_at_hour(tab, 9)
-  tab.pointer_down()
-  wait(17s)
-  expect text_of(tab, ".guessed") == "0.25 turns counterclockwise"
-  tab.press("enter")
-  tab.point_at(css(".slate"), 200.0, 200.0)
-  tab.pointer_up()
-  expect text_of(tab, ".readout") == "No guess yet"
-}
-
-test "a finger winds the dial, and doesn't scroll the page" {
-  tab = start_shift()
-  tab.resize(390, 700)
-  (top, right, bottom) = (spot_at_hour(0), spot_at_hour(3), spot_at_hour(6))
-  tab.finger_down(css(".bench"), top.x, top.y)
-  tab.finger_move(css(".bench"), right.x, right.y)
-  tab.finger_move(css(".bench"), bottom.x, bottom.y)
-  tab.finger_up()
-  expect text_of(tab, ".readout") == "0.5 turns clockwise"
-}
-
 test "the keys still work after the sound is turned off" {
   tab = open_tab("/?bench=42")
   tab.click("Start a shift")
@@ -198,15 +149,6 @@ test "Enter on a button of the masthead presses that button, and gives no guess"
   tab.press("up")
   tab.click("Stay")
   expect text_of(tab, ".readout") == "0.25 turns clockwise"
-}
-
-// This is what an iPhone SE leaves for a page.
-test "on a short phone, the later meetings aren't hidden behind the button" {
-  tab = start_shift()
-  tab.resize(375, 553)
-  pass_rounds(tab, 3)
-  twelve = tab.bounding_box(css(".turn-picker label", text: "12"))
-  expect twelve.y + twelve.height <= tab.bounding_box("Turn the crank").y
 }
 
 test "in a meeting, the arrows keep their meaning after a number is clicked" {

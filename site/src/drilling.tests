@@ -65,7 +65,7 @@ fn trap_text(stages: [Stage], slip: Slip) -> Text {
   "There was a trap at stage {stage}, where this slip gives {amount}."
 }
 
-test "case 6: a trap's figure is caught, and any other guess is told where a trap was" {
+test "a trap's figure is caught, and any other guess is told where a trap was" {
   tab = open_with(quiet_settings)
   tab.click("Your slips")
   before = book_shown(tab)
@@ -212,7 +212,7 @@ test "drilling again deals other machines for the same slip, and starts from not
   expect tab.attribute(css(".bench"), "viewBox") != first
 }
 
-test "case 7: drills leave a kept shift, its link and the best score alone" {
+test "drills leave a kept shift, its link and the best score alone" {
   tab = open_with(quiet_settings, address: "/?bench=42")
   tab.click("Start a shift")
   play_rounds(tab, [-67, 125])

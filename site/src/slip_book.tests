@@ -26,7 +26,7 @@ test "the book opens empty from the first screen, and leads back there" {
   expect tab.is_focused("Start a shift")
 }
 
-test "case 1: a miss that two kinds fit is an other miss, though its verdict names a stage" {
+test "a miss that two kinds fit is an other miss, though its verdict names a stage" {
   tab = start_shift()
   play_shift(tab)
   expect tab.texts(css("td.remark"))[6..8] == List.filled(2, "Too many turns, stage 1?")
@@ -40,7 +40,7 @@ test "case 1: a miss that two kinds fit is an other miss, though its verdict nam
   expect text_of(tab, ".total") == "622 of 1000"
 }
 
-test "case 2: a slip is the usual one until another draws level" {
+test "a slip is the usual one until another draws level" {
   tab = start_shift()
   play_rounds(tab, [-150, 20, 25])
   tab.reload()
@@ -57,7 +57,7 @@ test "case 2: a slip is the usual one until another draws level" {
   expect usual_slip(tab) == ""
 }
 
-test "case 3: reloads and tabs enter each guess once, and a round with none isn't entered" {
+test "reloads and tabs enter each guess once, and a round with none isn't entered" {
   first = start_shift()
   first.type("Your guess", "67")
   first.click("Turn the crank")
@@ -81,7 +81,7 @@ test "case 3: reloads and tabs enter each guess once, and a round with none isn'
   }
 }
 
-test "case 4: the oldest guesses drop out after fifty" {
+test "the oldest guesses drop out after fifty" {
   set_time_limit(120s)
   tab = start_shift(button: "Practice without the clock")
   for _ in 0..5 {
@@ -217,7 +217,7 @@ test "an Enter that's held down on the way back from the book starts nothing" {
   expect tab.is_focused("Start a shift")
 }
 
-test "case 8: what was saved before there was a book survives it, and survives clearing it" {
+test "what was saved before there was a book survives it, and survives clearing it" {
   shift = `{"bench":42,"is_timed":true,"deal":"at_random",`
     + `"guesses":[-67,125,44],"place":{"asking":[0,9500]}}`
   tab = open_with(quiet_settings)

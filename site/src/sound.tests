@@ -40,7 +40,7 @@ test "a run that's watched to its end ratchets, and rings its bell once" {
   expect notes_from(again) == List.filled(36, click)
 }
 
-test "case 7: the round after a run that was cut short is silent until its dial is moved" {
+test "the round after a run that was cut short is silent until its dial is moved" {
   tab = open_tab("/?bench=42")
   tab.click("Start a shift")
   turn_crank(tab, -67)
@@ -54,7 +54,7 @@ test "case 7: the round after a run that was cut short is silent until its dial 
   expect notes_from(start) == [click]
 }
 
-test "case 8: a drill that's left as its machine runs makes no more sound" {
+test "a drill that's left as its machine runs makes no more sound" {
   tab = open_tab("/")
   tab.set_frame_rate(10)
   start_drill(tab, :wrong_way)

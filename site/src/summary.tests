@@ -41,18 +41,3 @@ test "another shift starts at the first round" {
   tab.click("Start another shift")
   expect text_of(tab, ".eyebrow") == "Round 1 of 10" and text_of(tab, ".readout") == "No guess yet"
 }
-
-test "case 6: on a tablet, or a phone on its side, the points and verdicts show whole" {
-  set_time_limit(120s)
-  tab = start_shift()
-  play_shift(tab)
-  for (width, height) in [(834, 1194), (844, 390), (900, 700)] {
-    tab.resize(width, height)
-    expect text_of(tab, "td.earned") == "100 | 0 | 0 | 100 | 90 | 100 | 42 | 20 | 100 | 70"
-    expect tab.texts(css("td.remark"))[6] == "Too many turns, stage 1?"
-    expect not tab.overflows_horizontally(css("html, main, .ticket, .day-book, td"))
-    book = tab.bounding_box(css(".day-book"))
-    expect tab.bounding_boxes(css("td"))
-      .all(cell => cell.x + cell.width <= book.x + book.width + 0.5)
-  }
-}

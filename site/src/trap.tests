@@ -7,7 +7,7 @@ fn found(stages: [Stage], slip: Slip) -> List<(Int, Int)> {
     .map(it => (it.stage + 1, entry.notches_of(:travel, nearest_guess(it.outcome))))
 }
 
-test "case 5: a trap has to cost half the points" {
+test "a trap has to cost half the points" {
   stages = [mesh(36, 27), mesh(15, 45)]
   expect train.travel(stages) == Ratio(4, 9)
   expect found(stages, :missed_axle) == [(2, 80)]
@@ -16,7 +16,7 @@ test "case 5: a trap has to cost half the points" {
   expect scoring.points(Ratio(33, 100), Ratio(4, 9)) == 58
 }
 
-test "case 5: a stage is no trap if another kind of slip fits its figure too" {
+test "a stage is no trap if another kind of slip fits its figure too" {
   stages = generator.generate(42, :belt_and_gears).machine.stages
   expect found(stages, :missed_axle) == [(3, -250)]
 }

@@ -1,6 +1,7 @@
-// Which of several fingers has the dial. They all play bench 42's round 1, on a phone.
+// Winding the dial by mouse and by touch, and which of several fingers has it. These tests all play
+// bench 42's round 1.
 import random
-import test_tabs { BrowserTab, css }
+import test_tabs { BrowserTab, css, wait }
 import ./generator
 import ./helpers { start_shift, text_of }
 import ./plane { Spot }
@@ -23,12 +24,50 @@ fn start_on_phone(button: Str = "Start a shift") -> BrowserTab {
   tab
 }
 
+fn point_at(tab: BrowserTab, notches: Int) {
+  tab.point_at(css(bench), spot_at(notches).x, spot_at(notches).y)
+}
+
 fn touch(tab: BrowserTab, finger: Int, notches: Int) {
   tab.finger_down(css(bench), spot_at(notches).x, spot_at(notches).y, finger: finger)
 }
 
 fn slide(tab: BrowserTab, finger: Int, notches: Int) {
   tab.finger_move(css(bench), spot_at(notches).x, spot_at(notches).y, finger: finger)
+}
+
+test "dragging round the last wheel winds on whole turns, until the pointer is let go" {
+  tab = start_shift()
+  tab.resize(each(1400, 390), 800)
+  point_at(tab, 75)
+  expect text_of(tab, ".readout") == "No guess yet"
+  tab.pointer_down()
+  expect text_of(tab, ".readout") == "0.25 turns counterclockwise"
+  for notches in [50, 25, 0, 75, 50] { point_at(tab, notches) }
+  tab.pointer_up()
+  point_at(tab, 25)
+  expect text_of(tab, ".readout") == "1.5 turns counterclockwise"
+}
+
+test "time can run out in the middle of a drag, which doesn't carry over" {
+  tab = start_shift()
+  point_at(tab, 75)
+  tab.pointer_down()
+  wait(17s)
+  expect text_of(tab, ".guessed") == "0.25 turns counterclockwise"
+  tab.press("enter")
+  tab.point_at(css(".slate"), 200.0, 200.0)
+  tab.pointer_up()
+  expect text_of(tab, ".readout") == "No guess yet"
+}
+
+test "a finger winds the dial, and doesn't scroll the page" {
+  tab = start_shift()
+  tab.resize(390, 700)
+  touch(tab, 1, 0)
+  for notches in [25, 50] { slide(tab, 1, notches) }
+  tab.finger_up()
+  expect text_of(tab, ".readout") == "0.5 turns clockwise"
 }
 
 fn wind_to_half_a_turn(tab: BrowserTab) {
@@ -48,7 +87,7 @@ fn rest_thumb(tab: BrowserTab) {
 
 fn slide_thumb(tab: BrowserTab) { tab.finger_move(css(".slate"), 8.0, 40.0, finger: thumb) }
 
-test "case 3: a thumb that brushes the slate leaves the dial to the finger that's winding it" {
+test "a thumb that brushes the slate leaves the dial to the finger that's winding it" {
   set_time_limit(120s)
   tab = start_on_phone()
   wind_to_half_a_turn(tab)
@@ -63,7 +102,7 @@ test "case 3: a thumb that brushes the slate leaves the dial to the finger that'
   expect text_of(tab, ".verdict") == "Spot on" and text_of(tab, ".points") == "+100 points"
 }
 
-test "case 4: a finger that came down meanwhile has to be lifted before it can wind" {
+test "a finger that came down meanwhile has to be lifted before it can wind" {
   set_time_limit(120s)
   tab = start_on_phone()
   wind_to_half_a_turn(tab)
@@ -77,7 +116,7 @@ test "case 4: a finger that came down meanwhile has to be lifted before it can w
   expect text_of(tab, ".readout") == "0.67 turns counterclockwise"
 }
 
-test "case 4: a thumb that's resting on the slate doesn't keep a finger from winding" {
+test "a thumb that's resting on the slate doesn't keep a finger from winding" {
   set_time_limit(120s)
   tab = start_on_phone()
   rest_thumb(tab)

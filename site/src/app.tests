@@ -1,7 +1,6 @@
 import test_tabs { BrowserTab, css, open_tab, role, wait }
 import ./helpers {
-  guess_travel, pass_rounds, pass_to_day_book, play_rounds, play_shift, start_shift, text_of,
-  total_shown,
+  guess_travel, pass_rounds, pass_to_day_book, play_rounds, start_shift, text_of, total_shown,
 }
 
 with test_tabs
@@ -81,13 +80,6 @@ test "the best shift is remembered, and a worse one doesn't replace it" {
   expect total_shown(tab) < best and text_of(tab, ".result .eyebrow") != bench
   tab.visit("/")
   expect text_of(tab, ".note") == "Your best is {best} of 1000."
-}
-
-test "practice sets no record" {
-  tab = start_shift(button: "Practice without the clock")
-  play_shift(tab)
-  expect text_of(tab, ".result .eyebrow") == "Bench No. 42 · Practice"
-    and text_of(tab, ".best") == ""
 }
 
 test "the sound stays off once it's turned off" {

@@ -35,11 +35,12 @@ function faults(isTimed, leastQuestion) {
   return found;
 }
 
+const setWindow = (browser, width, height) =>
+  browser.send("Emulation.setDeviceMetricsOverride", { width, height, deviceScaleFactor: 1, mobile: true });
+
 async function checkWindows(browser, isTimed) {
   for (const [width, height] of windows) {
-    await browser.send("Emulation.setDeviceMetricsOverride", {
-      width, height, deviceScaleFactor: 1, mobile: true,
-    });
+    await setWindow(browser, width, height);
     const found = await browser.run(faults, isTimed, browser.textSize > 16 ? ordinaryQuestion : 0);
     const round = await browser.textOf("hgroup");
     assert.equal(found.join(", "), "", `${round}, ${width} by ${height}, ${browser.textSize}px: ${found}`);
@@ -80,8 +81,34 @@ async function checkDrills(browser) {
   }
 }
 
+// The size of the question at 360 by 640, for some sizes of the browser's text.
+const questionSizes = { 16: ordinaryQuestion, 17: 17, 20: 17, 24: 20.4 };
+
+// Runs in the page, and gives those of the title, the tip and the line under the machine that show.
+function extrasShown() {
+  return ["h1", ".tip", ".ledge"].filter((selector) => {
+    const part = document.querySelector(selector);
+    const { left, top, width, height } = part.getBoundingClientRect();
+    return part.contains(document.elementFromPoint(left + width / 2, top + height / 2));
+  });
+}
+
+async function checkWhatGivesWay(browser) {
+  await setWindow(browser, 360, 640);
+  await browser.visit("/?bench=42");
+  await browser.press("Start a shift");
+  await browser.until("a question", () => document.querySelector("#round") !== null);
+  assert.deepEqual(await browser.run(extrasShown), browser.textSize > 16 ? [] : ["h1", ".tip", ".ledge"]);
+  if (browser.textSize in questionSizes) {
+    const size = await browser.run(() => getComputedStyle(document.querySelector(".prompt")).fontSize);
+    assert.equal(size, `${questionSizes[browser.textSize]}px`);
+  }
+  await browser.press("Back to the start");
+}
+
 async function checkEverything(browser) {
   await browser.send("Emulation.setTouchEmulationEnabled", { enabled: true });
+  await checkWhatGivesWay(browser);
   await checkShift(browser, true);
   await checkShift(browser, false);
   await checkDrills(browser);

@@ -1,5 +1,5 @@
 import test_tabs { BrowserTab, css, open_tab, role, wait }
-import ./helpers { pass_rounds, start_shift, text_of }
+import ./helpers { open_with, pass_rounds, quiet_settings, start_drill, start_shift, text_of }
 
 with test_tabs
 
@@ -23,6 +23,26 @@ test "the arrow keys wind the dial, once a press even when the slider has the fo
   tab.press_in("Your guess", "down")
   tab.press("left")
   expect text_of(tab, ".readout") == "0.25 turns clockwise" and tab.value("Your guess") == "25"
+}
+
+test "a key that's pressed with Alt, Ctrl or Meta is left to the browser" {
+  tab = open_with(quiet_settings)
+  if each(false, true) {
+    start_drill(tab, :wrong_way)
+  } else {
+    tab.click("Practice without the clock")
+  }
+
+  tab.press("up")
+  for held in ["alt", "ctrl", "meta"] {
+    for key in ["up", "enter"] {
+      tab.press("{held}+{key}")
+      expect text_of(tab, ".readout") == "0.25 turns clockwise"
+    }
+  }
+
+  tab.press("enter")
+  expect text_of(tab, ".guessed") == "0.25 turns clockwise"
 }
 
 test "when the time runs out, the dial counts as it stands" {

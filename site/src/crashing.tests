@@ -1,8 +1,8 @@
 // What the first screen says outlasts a crash. test/crash.mjs kills a real browser.
 import json
-import test_tabs { BrowserTab, open_tab }
+import test_tabs { BrowserTab, open_tab, role }
 import ./bookmark { Bookmark, Place }
-import ./helpers { go_on, open_with, settings_key, shift_key, text_of }
+import ./helpers { go_on, muted_key, open_with, record_prefix, settings_key, shift_key, text_of }
 
 with test_tabs
 
@@ -121,4 +121,29 @@ test "a shift that's started just after a crash doesn't keep the best score from
 
   tab.click("Back to the start")
   check_best(tab, 552)
+}
+
+test "the highest record and today's sound setting are read, over what an older page saved" {
+  tab = open_with(`{"best_total":212,"is_muted":true}`)
+  for total in [96, 212, 552] {
+    tab.store(:unsent, "{record_prefix}{total}", "", is_heard: false)
+  }
+
+  tab.store(:unsent, muted_key, "false", is_heard: false)
+  tab.reload()
+  check_best(tab, 552)
+  expect tab.is_visible("Turn the sound off") and text_of(tab, ".primary") == "Start a shift"
+}
+
+test "a new best that finds no room is still shown, until the page is reloaded" {
+  tab = open_with(`{"best_total":212}`)
+  tab.store(:unsent, shift_key, shift_at(guesses_in(:good), :asking(0, 0)))
+  tab.set_storage_full(true)
+  tab.click(go_on)
+  tab.click("Skip")
+  tab.click("See the day book")
+  expect text_of(tab, ".best") == "Your best against the clock is 552."
+  expect tab.texts(role(:alert)).size == 1
+  tab.reload()
+  check_best(tab, 212)
 }

@@ -19,6 +19,8 @@ pub const go_on = "Go on with your shift"
 pub const settings_key = "chalk-marks"
 pub const shift_key = "chalk-marks-shift"
 pub const book_key = "chalk-marks-book"
+pub const muted_key = "chalk-marks-muted"
+pub const record_prefix = "chalk-marks-best/"
 
 // A best score of 700 and the sound off, as an older page saved them.
 pub const quiet_settings = `{"best_total":700,"is_muted":true}`

@@ -14,7 +14,9 @@ Listener is Speaker {
 with test_tabs, Speaker = Listener {}
 
 const click = 1900.0
+const clock_tick = 950.0
 const spot_on_bell = [659.3, 830.6, 987.8, 1318.5]
+const falling_bell = [329.6, 246.9]
 
 fn notes_from(start: Moment) -> List<F64> {
   Speaker.notes.filter(note => note.begins >= start).map(note => note.frequency)
@@ -38,6 +40,45 @@ test "a run that's watched to its end ratchets, and rings its bell once" {
   tab.click("Run again")
   wait(5s)
   expect notes_from(again) == List.filled(36, click)
+}
+
+test "each verdict has its bell, and nothing is played with the sound off" {
+  is_muted = each(false, true)
+  (guess, verdict, points, tune) = each(
+    (-73, "Close", 92, [659.3, 987.8].list()),
+    (-50, "Too few turns", 60, [493.9].list()),
+    (-100, "Too many turns", 42, [493.9].list()),
+    (67, "The wrong way", 0, falling_bell.list()),
+  )
+
+  tab = open_tab("/?bench=42")
+  if is_muted { tab.click("Turn the sound off") }
+  tab.click("Start a shift")
+  start = Clock.now()
+  turn_crank(tab, guess)
+  wait(5s)
+  expect text_of(tab, ".verdict, .points") == "{verdict} | +{points} points"
+
+  // The dial clicks once, and the run 36 times.
+  expect notes_from(start) == if is_muted { [] } else { List.filled(37, click) + tune }
+}
+
+test "a round that's left alone ticks through its last five seconds, and ends on falling notes" {
+  tab = open_tab("/?bench=42")
+  tab.click("Start a shift")
+  start = Clock.now()
+  wait(50ms)
+  for seconds in reverse 1..=12 {
+    expect text_of(tab, ".countdown") == "{seconds}"
+    expect notes_from(start) == List.filled(max(6 - seconds, 0), clock_tick)
+    wait(1s)
+  }
+
+  wait(5s)
+  expect notes_from(start) == List.filled(5, clock_tick) + List.filled(36, click) + falling_bell
+  expect text_of(tab, ".verdict") == "Out of time"
+  expect tab.texts(css(".figures > *"))[..2] == ["You said", "nothing"]
+  expect text_of(tab, ".finding") == "The time ran out before you'd made a guess."
 }
 
 test "the round after a run that was cut short is silent until its dial is moved" {

@@ -1,5 +1,5 @@
-import test_tabs { css }
-import ./helpers { play_shift, start_shift, text_of }
+import test_tabs { css, wait }
+import ./helpers { play_rounds, play_shift, start_shift, text_of }
 
 with test_tabs
 
@@ -14,6 +14,21 @@ test "the day book has every round, and their total" {
     == "0.67 ↺ | 1.25 ↻ | 0.44 ↻ | 3 turns | 1.2 ↻ | 1.04 ↺ | 2 turns | 0.48 ↺ | 3 turns | 0.75 ↻"
   expect tab.texts(css("td.remark"))[..5]
     == ["Spot on", "The wrong way, stage 1?", "Too many turns", "Spot on", "Close"]
+}
+
+test "a round that ran out with no guess has a line in the day book, and none in the slip book" {
+  tab = start_shift()
+  wait(20s)
+  tab.click("Next round")
+  play_rounds(tab, [-125, 150, 3, 108, -104, 3, -87, 3, 60], from: 2)
+  expect text_of(tab, ".total") == "522 of 1000"
+  expect tab.texts(css("td"))[..5] == ["1. Two wheels", "—", "0.67 ↺", "Out of time", "0"]
+  expect tab.count(css(".pip")) == 10 and tab.is_visible("Back to the start")
+
+  tab.click("Your slips")
+  expect text_of(tab, ".extent, .tally li")
+    == "From your last 9 guesses. | 4 right | 4 other misses"
+  expect tab.count(css(".pip")) == 0 and not tab.is_visible("Back to the start")
 }
 
 test "looking back at a round changes nothing" {
@@ -33,6 +48,17 @@ test "a challenge has the score and the bench" {
   copied = tab.copied() else panic("nothing was copied")
   expect copied.contains("I scored 622 of 1000. Try") and copied.ends_with("/?bench=42")
   expect tab.is_visible("Your score and a link have been copied.")
+}
+
+test "a challenge from practice says so" {
+  tab = start_shift(button: "Practice without the clock")
+  play_shift(tab)
+  tab.click("Challenge a friend")
+  copied = tab.copied() else panic("nothing was copied")
+  expect copied.starts_with(
+    "Where the Chalk Marks Meet: I scored 622 of 1000 in practice. Try the same machines: http"
+  )
+  expect copied.ends_with("/?bench=42")
 }
 
 test "another shift starts at the first round" {

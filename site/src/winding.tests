@@ -49,6 +49,22 @@ test "dragging round the last wheel winds on whole turns, until the pointer is l
   expect text_of(tab, ".readout") == "1.5 turns counterclockwise"
 }
 
+test "a press on the axle moves nothing, and nor does the right button" {
+  tab = start_shift()
+  tab.resize(1280, 800)
+  axle = scene().last_wheel().center
+  tab.point_at(css(bench), axle.x, axle.y)
+  tab.pointer_down()
+  tab.pointer_up()
+  expect text_of(tab, ".readout") == "No guess yet"
+  point_at(tab, 25)
+  tab.right_click(css(bench))
+  expect text_of(tab, ".readout") == "No guess yet"
+  tab.pointer_down()
+  tab.pointer_up()
+  expect text_of(tab, ".readout") == "0.25 turns clockwise"
+}
+
 test "time can run out in the middle of a drag, which doesn't carry over" {
   tab = start_shift()
   point_at(tab, 75)

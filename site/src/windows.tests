@@ -72,6 +72,17 @@ test "in any window, the first screen shows a kept shift beside a link" {
   }
 }
 
+test "a round shows the four sketched rules under its tip, just where there's room to spare" {
+  set_time_limit(120s)
+  tab = start_shift()
+  for (width, height, rules) in [(1280, 832, 4), (833, 900, 4), (1280, 831, 0), (832, 900, 0)] {
+    tab.resize(width, height)
+    tip = tab.bounding_box(css(".tip"))
+    expect tab.texts(css(".crib li")).size == rules
+    expect rules == 0 or tab.bounding_box(css(".crib")).y >= tip.y + tip.height
+  }
+}
+
 test "the screens fit a small phone" {
   set_time_limit(120s)
   tab = start_shift()

@@ -1,5 +1,5 @@
 // Drives the built page in a real Chromium, for what Stet's test tabs can't do: kill the browser,
-// or change the size of its text.
+// change the size of its text, or refuse the clipboard.
 import { spawn } from "node:child_process";
 import { once } from "node:events";
 import { mkdtempSync, readFileSync, rmSync } from "node:fs";

@@ -4,9 +4,10 @@ import widgets/tooltips
 import ./asking { Asking }
 import ./drilling { Drilling }
 import ./game
+import ./kept_book
+import ./kept_shift
 import ./masthead { Masthead }
 import ./revealing { Revealing }
-import ./saved
 import ./slip_book { SlipBook }
 import ./sound { Speaker, WebAudio }
 import ./study
@@ -15,12 +16,12 @@ import ./welcome { Welcome }
 
 with Speaker = WebAudio {}
 
-claim before saved.clear_book() { dialog.confirm returned true }
+claim before kept_book.clear() { dialog.confirm returned true }
 
 // Going on with a shift, or looking back at a round, shows a guess again without giving it.
-claim never uses saved.enter_in_book except [game.answer]
+claim never uses kept_book.enter except [game.answer]
 
-live other_tabs = storage.watch(saved.shift_key, on.outside_change: game.give_way_to_other_tabs())
+live other_tabs = storage.watch(kept_shift.key, on.outside_change: game.give_way_to_other_tabs())
 
 view Page() {
   // Keys are heard out here, so that they work wherever the focus is.
@@ -32,7 +33,7 @@ view Page() {
     if study.drill is some(drill) {
       <Drilling drill={drill}/>
     } else if study.is_book_open {
-      <SlipBook book={saved.slip_book}/>
+      <SlipBook book={kept_book.latest}/>
     } else {
       <Playing/>
     }

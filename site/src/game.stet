@@ -1,11 +1,13 @@
 // The shift that's being played, and the screen that's showing.
 import browser
 import router
+import ./best_score
 import ./bookmark { Bookmark, Place }
 import ./clock
 import ./entry
+import ./kept_book
+import ./kept_shift
 import ./keys
-import ./saved
 import ./shift { Attempt, BenchNumber, Round, Shift, last_bench }
 
 pub type Screen = welcome | asking(Round) | revealing(Attempt) | summary
@@ -46,7 +48,7 @@ pub fn start(is_timed: Bool = true) {
 // Takes up the kept shift where it was left.
 pub fn resume() {
   give_way_to_other_tabs()
-  kept = saved.kept_shift else return
+  kept = kept_shift.latest else return
   @shift = kept.shift()
   @judged_count = @shift.attempts.size
   match kept.place {
@@ -76,21 +78,29 @@ fn keep() -> ignorable Bool {
     :summary => :summary
   }
 
-  if saved.keep_shift(place.map(it => Bookmark.of(@shift, it))) { return true }
-  @screen = :welcome
-  false
+  // A tab that was frozen may not have heard that another has taken the shift.
+  if kept_shift.catch_up() {
+    @screen = :welcome
+    return false
+  }
+
+  if best_score.record_ahead_of_shift() {
+    kept_shift.save(place.map(it => Bookmark.of(@shift, it)))
+  }
+
+  true
 }
 
 // The shift belongs to the tab that last changed it.
 pub fn give_way_to_other_tabs() {
-  if saved.catch_up() { @screen = :welcome }
+  if kept_shift.catch_up() { @screen = :welcome }
 }
 
 // Back may bring a page back just as it was left, without loading it. The shift waits there too.
 task step_away {
   loop {
     await Window.wait_for(["pagehide"])
-    if saved.kept_shift is not none { @screen = :welcome }
+    if kept_shift.latest is not none { @screen = :welcome }
   }
 }
 
@@ -142,13 +152,13 @@ pub fn answer() {
   @shift.record(attempt, ms_left: clock.after_tick(@ms_left, gap_ms))
   @screen = :revealing(attempt)
   if not keep() { return }
-  if attempt.mark() is some(mark) { saved.enter_in_book(mark) }
+  if attempt.mark() is some(mark) { kept_book.enter(mark) }
   if @shift.is_over() { finish() }
 }
 
 fn finish() {
   if not @shift.is_timed { return }
-  saved.note_total(@shift)
+  best_score.update_older_form(@shift)
   if @invitation == @shift.bench { router.replace("/") }
 }
 

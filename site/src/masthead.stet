@@ -2,13 +2,13 @@
 import icons { Icon }
 import ./game
 import ./leaving { LeaveQuestion }
-import ./saved
 import ./shift { Attempt, round_count }
+import ./sound
 import ./study
 import ./topic { drill_length }
 
 pub view Masthead() {
-  live sound_label = if saved.is_muted { "Turn the sound on" } else { "Turn the sound off" }
+  live sound_label = if sound.is_muted { "Turn the sound on" } else { "Turn the sound off" }
 
   // Enter is for the button that has the focus. An arrow takes the focus back to the round, so that
   // the Enter which follows it turns the crank.
@@ -31,9 +31,9 @@ pub view Masthead() {
       class="ghost icon"
       aria-label={@sound_label}
       data-tip={@sound_label}
-      on.click={saved.set_muted(not saved.is_muted)}
+      on.click={sound.set_muted(not sound.is_muted)}
     >
-      <Icon name={if saved.is_muted { icons.volume_x } else { icons.volume_2 }}/>
+      <Icon name={if sound.is_muted { icons.volume_x } else { icons.volume_2 }}/>
     </button>
   </header>
 }

@@ -15,7 +15,7 @@ pub const last_bench = 9999
 pub type BenchNumber = Int where 1 <= it <= last_bench
 
 pub const round_count = Lesson.all.size
-pub const best_total = round_count * full_marks
+pub const perfect_total = round_count * full_marks
 
 pub data Round { topic: Topic, puzzle: Puzzle }
 

@@ -1,7 +1,16 @@
-// The bench's few sounds: a ratchet, the clock's tick, and a bell for the verdict.
+// The bench's few sounds: a ratchet, the clock's tick, and a bell for the verdict. They can be
+// turned off.
 import browser
-import ./saved
+import storage
+import ./older_settings
 import ./scoring { Grade }
+
+// The setting is in `:unsent`, where it outlasts a browser that's killed. Until one is chosen, what
+// an older page saved holds.
+live chosen_muted = storage.slot<Bool?>("chalk-marks-muted", none, area: :unsent)
+pub live is_muted = @chosen_muted.value else older_settings.slot.value.is_muted
+
+pub fn set_muted(muted: Bool) { @chosen_muted.set(muted) }
 
 // Every note goes through this, so that a test can listen. A note begins at once, so none is left
 // waiting when the code that played it is stopped.
@@ -31,7 +40,7 @@ pub WebAudio is Speaker {
 }
 
 fn note(frequency: F64, volume: F64, seconds: F64) {
-  if not saved.is_muted { Speaker.play(frequency, volume, seconds) }
+  if not @is_muted { Speaker.play(frequency, volume, seconds) }
 }
 
 pub fn ratchet() { note(1900.0, 0.03, 0.02) }

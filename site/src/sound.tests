@@ -43,7 +43,7 @@ test "a run that's watched to its end ratchets, and rings its bell once" {
 }
 
 test "each verdict has its bell, and nothing is played with the sound off" {
-  is_muted = each(false, true)
+  is_off = each(false, true)
   (guess, verdict, points, tune) = each(
     (-73, "Close", 92, [659.3, 987.8].list()),
     (-50, "Too few turns", 60, [493.9].list()),
@@ -52,7 +52,7 @@ test "each verdict has its bell, and nothing is played with the sound off" {
   )
 
   tab = open_tab("/?bench=42")
-  if is_muted { tab.click("Turn the sound off") }
+  if is_off { tab.click("Turn the sound off") }
   tab.click("Start a shift")
   start = Clock.now()
   turn_crank(tab, guess)
@@ -60,7 +60,7 @@ test "each verdict has its bell, and nothing is played with the sound off" {
   expect text_of(tab, ".verdict, .points") == "{verdict} | +{points} points"
 
   // The dial clicks once, and the run 36 times.
-  expect notes_from(start) == if is_muted { [] } else { List.filled(37, click) + tune }
+  expect notes_from(start) == if is_off { [] } else { List.filled(37, click) + tune }
 }
 
 test "a round that's left alone ticks through its last five seconds, and ends on falling notes" {

@@ -5,8 +5,8 @@ import ./blame { Slip }
 import ./drill { Drill, deal, last_drill }
 import ./entry
 import ./game
+import ./kept_book
 import ./keys
-import ./saved
 import ./shift { Attempt, Round }
 
 pub type Step = asking(Round) | revealing(Attempt) | ended
@@ -25,7 +25,7 @@ pub var judged_count = 0
 pub live is_asking = @drill is not none and @step is :asking(_)
 
 pub fn open_book() {
-  saved.read_book_again()
+  kept_book.read_again()
   @drill = none
   @is_book_open = true
 }
@@ -43,7 +43,7 @@ pub action ask_to_clear() {
     is_destructive: true,
   )
 
-  if is_sure { saved.clear_book() }
+  if is_sure { kept_book.clear() }
 }
 
 pub fn start_drill(slip: Slip) {
@@ -66,7 +66,7 @@ pub fn go_on() {
 pub fn set_notches(chosen: Int) { @notches = chosen }
 
 pub fn press(event: KeyEvent) {
-  claim never uses Storage.set except [saved.note_drill]
+  claim never uses Storage.set except [kept_book.note_drill]
 
   if not @is_asking { return }
   move = keys.take_move(event, :travel, @notches) else return
@@ -78,13 +78,13 @@ pub fn press(event: KeyEvent) {
 
 pub fn answer() {
   // A drill saves nothing but its result.
-  claim never uses Storage.set except [saved.note_drill]
+  claim never uses Storage.set except [kept_book.note_drill]
 
   :asking(round) = @step else return
   guess = entry.guess_of(:travel, @notches) else return
   if edit @drill is some(playing) { playing.record(guess) }
   @step = :revealing(Attempt { round, guess })
-  if @drill is some(played) and played.is_over() { saved.note_drill(played) }
+  if @drill is some(played) and played.is_over() { kept_book.note_drill(played) }
 }
 
 pub fn show_verdict() { @judged_count = @drill?.attempts.size else 0 }

@@ -2,13 +2,14 @@
 import fields
 import icons { Icon }
 import extra/data_table
+import ./best_score
 import ./game
+import ./kept_book
 import ./outlines
 import ./puzzle { Question }
 import ./ratio { Ratio }
-import ./saved
 import ./scoring
-import ./shift { Attempt, Shift, best_total }
+import ./shift { Attempt, Shift, perfect_total }
 import ./study
 import ./wording
 
@@ -47,10 +48,10 @@ pub view Summary(shift: Shift) {
       if shift.is_timed and shift.deal == :from_link {
         <p class="no-record">"A shift from a link sets no record."</p>
       }
-      if saved.best_total is some(best) {
+      if best_score.total is some(best) {
         <p class="best">"Your best against the clock is {best}."</p>
       }
-      if saved.slip_book.usual_slip() is some(slip) {
+      if kept_book.latest.usual_slip() is some(slip) {
         <p class="habit">"Your usual slip: "<strong>{slip.title}</strong></p>
       }
       <footer>
@@ -74,7 +75,7 @@ view Medal(total: Int) {
       <path d={outlines.gear(36)}/>
       <circle r="30"/>
     </svg>
-    <p class="total"><strong>"{total}"</strong>" of {best_total}"</p>
+    <p class="total"><strong>"{total}"</strong>" of {perfect_total}"</p>
   </div>
 }
 
@@ -109,7 +110,7 @@ view Share(shift: Shift) {
     @link = "{game.page_address()}?bench={shift.bench}"
     how = if shift.is_timed { "" } else { " in practice" }
     @was_copied = await Clipboard.write(
-      "Where the Chalk Marks Meet: I scored {shift.total()} of {best_total}{how}. Try the same machines: {@link}"
+      "Where the Chalk Marks Meet: I scored {shift.total()} of {perfect_total}{how}. Try the same machines: {@link}"
     )
   }
 

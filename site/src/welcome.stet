@@ -1,21 +1,22 @@
 // The first screen, where a machine idles beside the rules of the game.
 import math { pi }
 import ./bench { Bench }
+import ./best_score
 import ./chalk { CrankArrow, DialFace, ToothTrail }
 import ./crib { Crib }
 import ./game
 import ./generator
+import ./kept_shift
 import ./leaving { LeaveQuestion }
-import ./saved
 import ./scene { Scene }
-import ./shift { best_total }
+import ./shift { perfect_total }
 import ./study
 
 const swing_ms = 7000.0
 
 pub view Welcome() {
   live showpiece = Scene.of(generator.showpiece)
-  live is_kept = saved.kept_shift is not none
+  live is_kept = kept_shift.latest is not none
   var turns = 1.0
   var is_asking = false
   var wants_clock = true
@@ -23,7 +24,11 @@ pub view Welcome() {
   fn ask_to_start(is_timed: Bool = true) {
     game.give_way_to_other_tabs()
     @wants_clock = is_timed
-    if saved.kept_shift is some(kept) and kept.is_under_way() { @is_asking = true } else { start() }
+    if kept_shift.latest is some(kept) and kept.is_under_way() {
+      @is_asking = true
+    } else {
+      start()
+    }
   }
 
   fn start() {
@@ -68,8 +73,8 @@ pub view Welcome() {
         }
         if game.invitation is some(number) {
           <p class="note invitation">"You've been challenged to bench No. {number}."</p>
-        } else if saved.best_total is some(best) {
-          <p class="note">"Your best is {best} of {best_total}."</p>
+        } else if best_score.total is some(best) {
+          <p class="note">"Your best is {best} of {perfect_total}."</p>
         }
         <button
           class.primary={not @is_kept}

@@ -76,6 +76,4 @@ pub fn Drill.record(edit self, guess: Ratio) {
 
 pub fn Drill.catches(self, attempt: Attempt) -> Bool { attempt.mark() == some(:slip(@slip)) }
 pub fn Drill.caught_count(self) -> Int { @attempts.count(it => @catches(it)) }
-
-// In Stet 56, a page takes `it.mark() == some(:right)` to be false, so this has to be a pattern.
-pub fn Drill.right_count(self) -> RightCount { @attempts.count(it => it.mark() is some(:right)) }
+pub fn Drill.right_count(self) -> RightCount { @attempts.count(it => it.is_right()) }

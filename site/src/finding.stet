@@ -7,9 +7,9 @@ import ./train { Stage }
 import ./trap
 import ./wording { fraction }
 
-// A good guess has no finding.
+// A right guess has no finding.
 pub fn explain(attempt: Attempt) -> Text? {
-  if attempt.grade() is :spot_on | :close { return none }
+  if attempt.is_right() { return none }
   if attempt.guess is none { return "The time ran out before you'd made a guess." }
   suspects = attempt.suspects()
   likeliest =
@@ -27,7 +27,7 @@ pub fn about_trap(drill: Drill, attempt: Attempt) -> Text {
     else panic("every machine of a drill holds a trap")
 
   // After a miss, "Not caught." would read as praise.
-  praise = if attempt.mark() is some(:right) { "Not caught. " } else { "" }
+  praise = if attempt.is_right() { "Not caught. " } else { "" }
   "{praise}There was a trap at stage {first.stage + 1},"
     + " where this slip gives {wording.amount(:travel, first.outcome)}."
 }

@@ -44,6 +44,7 @@ pub view Revealing(attempt: Attempt, onward: Str, remark: Text? = none, on.verdi
   }
 
   live blamed = if @is_judged { attempt.suspects().first()?.stage } else { none }
+  live explanation = if @is_judged { finding.explain(attempt) } else { none }
 
   fn judge() {
     if @is_judged { return }
@@ -115,7 +116,7 @@ pub view Revealing(attempt: Attempt, onward: Str, remark: Text? = none, on.verdi
       <Verdict attempt={attempt} is_judged={@is_judged} on.skip={stop_at(@last_step)}/>
       <Figures attempt={attempt} cranked={@cranked} is_judged={@is_judged}/>
       if @is_judged and remark is some(words) { <p class="trap-line">{words}</p> }
-      if @is_judged and finding.explain(attempt) is some(words) { <p class="finding">{words}</p> }
+      if @explanation is some(words) { <p class="finding">{words}</p> }
       if attempt.round.puzzle.question == :meeting {
         <Timeline attempt={attempt} cranked={@cranked}/>
       }

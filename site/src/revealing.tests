@@ -25,6 +25,14 @@ test "the verdict waits until the machine has run" {
   expect tab.is_focused("Next round")
 }
 
+test "the points are stamped in green for a right guess, and for no other" {
+  (guess, is_right) = each((-67, true), (-73, true), (-74, false), (67, false), (0, false))
+  tab = start_shift()
+  tab.type("Your guess", "{guess}")
+  wait(20s)
+  expect tab.attribute(css(".points"), "class") == if is_right { "points good" } else { "points" }
+}
+
 test "each wheel is drawn turning by its exact ratio" {
   tab = start_shift()
   pass_rounds(tab, 2)

@@ -55,7 +55,7 @@ pub fn grade(entered: Ratio?, answer: Ratio) -> Grade {
 
   claim if entered is some(given) { (result == :wrong_way) == (given.top * answer.top <= 0) }
 
-  // A finding is held back by the grade, and a blamed stage by `is_close`, so these have to agree.
+  // The verdict goes by the grade, and what counts as right by `is_close`, so these have to agree.
   claim if entered is some(given) and result != :wrong_way {
     (result is :spot_on | :close) == is_close(given, answer)
       and (result == :spot_on) == (points(given, answer) == full_marks)

@@ -65,6 +65,14 @@ pub fn Attempt.mark(self) -> Mark? {
   book.mark(@round.puzzle.question, @round.puzzle.machine.stages, try @guess)
 }
 
+// Whether the guess is within a tenth of the answer.
+pub fn Attempt.is_right(self) -> Bool {
+  claim result == (@guess is some(given) and scoring.is_close(given, @answer()))
+
+  // In Stet 56, a page takes `@mark() == some(:right)` to be false, so this has to be a pattern.
+  @mark() is some(:right)
+}
+
 // How a shift came by its bench. Whoever has a link may have seen its machines already.
 pub type Deal = at_random | from_link
 

@@ -12,7 +12,7 @@ pub view Verdict(attempt: Attempt, is_judged: Bool, on.skip) {
       </h2>
     </hgroup>
     if is_judged {
-      <p class="points" class.good={attempt.grade() is :spot_on | :close}>
+      <p class="points" class.good={attempt.is_right()}>
         "+{attempt.points()}"<span class="sr-only">" points"</span>
       </p>
     } else {

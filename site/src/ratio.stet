@@ -40,6 +40,12 @@ pub fn Ratio.abs(self) -> Ratio { Ratio { top: @top.abs(), bottom: @bottom } }
 
 pub fn Ratio.is_at_most(self, other: Ratio) -> Bool { @top * other.bottom <= other.top * @bottom }
 
+// The nearest whole number of hundredths. Half of one is rounded away from zero.
+pub fn Ratio.hundredths(self) -> Int {
+  size = (200 * @top.abs() + @bottom) / (2 * @bottom)
+  if @top < 0 { -size } else { size }
+}
+
 // This is for drawing only.
 pub fn Ratio.to_float(self) -> F64 { F64(@top) / F64(@bottom) }
 
@@ -52,4 +58,9 @@ test "a ratio is kept in its lowest terms, with its sign on top" {
 test "ratios are compared by their values" {
   expect Ratio(2, 3).is_at_most(Ratio(3, 4)) and not Ratio(3, 4).is_at_most(Ratio(2, 3))
   expect Ratio(-3).is_at_most(Ratio(1, 9)) and Ratio(-3).abs() == Ratio(3)
+}
+
+test "a ratio is rounded to the nearest hundredth, and a half away from zero" {
+  expect [Ratio(5, 12), Ratio(1, 3), Ratio(0)].map(it => it.hundredths()) == [42, 33, 0]
+  expect Ratio(5, 8).hundredths() == 63 and Ratio(-5, 8).hundredths() == -63
 }

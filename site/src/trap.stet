@@ -9,15 +9,15 @@ import ./train { Stage }
 
 const most_points = 50
 
-// The guess that comes nearest to a travel. Half a notch is rounded away from zero.
+// The guess that comes nearest to a travel. A notch of the dial is a hundredth of a turn, so this
+// is also the figure that the page prints for it.
 pub fn nearest_guess(travel: Ratio) -> Ratio {
   claim 100 % result.bottom == 0
   claim 200 * (result.top * travel.bottom - travel.top * result.bottom).abs()
     <= result.bottom * travel.bottom
   claim if 4 * travel.top.abs() >= travel.bottom { scoring.is_close(result, travel) }
 
-  notches = (2 * notches_per_turn * travel.top.abs() + travel.bottom) / (2 * travel.bottom)
-  Ratio(if travel.top < 0 { -notches } else { notches }, notches_per_turn)
+  Ratio(travel.hundredths(), notches_per_turn)
 }
 
 pub spec fn is_trap(stages: [Stage], slip: Slip, trap: Suspect) -> Bool {

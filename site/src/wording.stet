@@ -1,4 +1,4 @@
-// Figures and findings, put into words.
+// Figures, questions and stages, put into words.
 import ./puzzle { Question }
 import ./ratio { Ratio }
 import ./train { Stage }
@@ -10,7 +10,7 @@ pub fn fraction(ratio: Ratio) -> Text {
 
 // Its size to the nearest hundredth, as in "3", "1.5" or "0.42".
 pub fn decimal(ratio: Ratio) -> Text {
-  hundredths = (200 * ratio.top.abs() + ratio.bottom) / (2 * ratio.bottom)
+  hundredths = ratio.hundredths().abs()
   (whole, part) = (hundredths / 100, hundredths % 100)
   if part == 0 { return "{whole}" }
   if part % 10 == 0 { "{whole}.{part / 10}" } else { "{whole}.{part.zero_pad(2)}" }

@@ -50,8 +50,7 @@ view Playing() {
       key={round.topic}
       round={round}
       notches={game.notches}
-      ms_left={if game.shift.is_timed { game.ms_left } else { none }}
-      carried={game.shift.carried_into(round.puzzle)}
+      timer={if game.shift.is_timed { game.timer } else { none }}
       on.choose={game.set_notches(value)}
       on.answer={game.answer()}
       on.tick={game.tick(value)}

@@ -1,6 +1,7 @@
 // A round's question. The machine stands still while the player makes a guess.
 import ./bench { Bench }
 import ./chalk { CrankArrow, DialFace, GuessTrail, MeetingPoint }
+import ./clock { Timer }
 import ./countdown { Countdown }
 import ./crib { Crib }
 import ./entry { dial_end, notches_per_turn }
@@ -13,12 +14,11 @@ import ./shift { Round }
 import ./sound
 import ./wording
 
-// `ms_left` is none if the round has no clock. `carried` is the extra seconds that it began with.
+// `timer` is none if the round has no clock.
 pub view Asking(
   round: Round,
   notches: Int,
-  ms_left: Int?,
-  carried: Int = 0,
+  timer: Timer?,
   on.choose: Int,
   on.answer,
   on.tick: Int,
@@ -55,15 +55,11 @@ pub view Asking(
           <p class="eyebrow">{round.topic.place()}</p>
           <h2>{round.topic.title()}</h2>
         </hgroup>
-        if carried > 0 {
-          <p class="carried">"{carried.with_noun("second", "seconds")} carried over"</p>
-        }
-        if ms_left is some(left) {
-          <Countdown
-            seconds={round.puzzle.seconds() + carried}
-            ms_left={left}
-            on.tick={on.tick(value)}
-          />
+        if timer is some(time) {
+          if time.carried > 0 {
+            <p class="carried">"{time.carried.with_noun("second", "seconds")} carried over"</p>
+          }
+          <Countdown seconds={time.seconds} ms_left={time.ms_left} on.tick={on.tick(value)}/>
         }
       </header>
       <p class="prompt">{wording.prompt(@question)}</p>

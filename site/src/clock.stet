@@ -10,6 +10,9 @@ pub const most_carried = 5
 // What one round can pass on to the next.
 pub type SpareSeconds = Int where 0 <= it <= most_carried
 
+// A round's clock. It began with `seconds`, of which `carried` came from the round before.
+pub data Timer { seconds: Int = 0, carried: Int = 0, ms_left: Int = 0 }
+
 pub fn after_tick(left: Int, gap: Int) -> Int {
   claim if left >= 0 and gap >= 0 { 0 <= result <= left }
 

@@ -13,7 +13,7 @@ pub view Drilling(drill: Drill) {
       key={round.topic}
       round={round}
       notches={study.notches}
-      ms_left={none}
+      timer={none}
       on.choose={study.set_notches(value)}
       on.answer={study.answer()}
     />

@@ -3,7 +3,7 @@ import browser
 import router
 import ./best_score
 import ./bookmark { Bookmark, Place }
-import ./clock
+import ./clock { Timer }
 import ./entry
 import ./kept_book
 import ./kept_shift
@@ -20,8 +20,8 @@ pub live is_clock_running = @shift.is_timed and @screen is :asking(_)
 // The guess that's being made in the round that's being asked.
 pub var notches = 0
 
-// What that round's clock had left when it began or last ticked, and when that was.
-pub var ms_left = 0
+// That round's clock as it began or last ticked, and when that was.
+pub var timer = Timer {}
 var ticked_at = Clock.monotonic()
 
 // How many of the shift's attempts have had their verdict shown.
@@ -55,8 +55,8 @@ pub fn resume() {
     :asking(kept_notches, kept_ms) => {
       open_next()
       @notches = kept_notches
-      @ms_left = min(@ms_left, kept_ms)
-      if @is_clock_running and @ms_left == 0 { return answer() }
+      @timer.ms_left = min(@timer.ms_left, kept_ms)
+      if @is_clock_running and @timer.ms_left == 0 { return answer() }
     }
     :revealing => {
       @judged_count -= 1
@@ -73,7 +73,7 @@ pub fn resume() {
 fn keep() -> ignorable Bool {
   place: Place? = match @screen {
     :welcome => none
-    :asking(_) => :asking(@notches, clock.to_keep(@ms_left))
+    :asking(_) => :asking(@notches, clock.to_keep(@timer.ms_left))
     :revealing(_) => :revealing
     :summary => :summary
   }
@@ -112,7 +112,8 @@ pub fn go_on() {
 fn open_next() {
   @notches = 0
   if @shift.next_round() is some(round) {
-    @ms_left = 1000 * @shift.seconds_for(round.puzzle)
+    seconds = @shift.seconds_for(round.puzzle)
+    @timer = Timer { seconds, carried: @shift.carried_into(round.puzzle), ms_left: 1000 * seconds }
     @ticked_at = Clock.monotonic()
     @screen = :asking(round)
   } else {
@@ -123,8 +124,8 @@ fn open_next() {
 pub fn tick(gap_ms: Int) {
   @ticked_at = Clock.monotonic()
   if not @is_clock_running or gap_ms == 0 { return }
-  @ms_left = clock.after_tick(@ms_left, gap_ms)
-  if @ms_left == 0 { answer() } else { keep() }
+  @timer.ms_left = clock.after_tick(@timer.ms_left, gap_ms)
+  if @timer.ms_left == 0 { answer() } else { keep() }
 }
 
 pub fn set_notches(chosen: Int) {
@@ -149,7 +150,7 @@ pub fn answer() {
 
   // The crank is turned between ticks, and by then the last spare second may not be a whole one.
   gap_ms = (Clock.monotonic() - @ticked_at).ms()
-  @shift.record(attempt, ms_left: clock.after_tick(@ms_left, gap_ms))
+  @shift.record(attempt, ms_left: clock.after_tick(@timer.ms_left, gap_ms))
   @screen = :revealing(attempt)
   if not keep() { return }
   if attempt.mark() is some(mark) { kept_book.enter(mark) }

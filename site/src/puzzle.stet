@@ -26,7 +26,7 @@ pub fn Question.answer(self, stages: [Stage]) -> Ratio {
 pub type Puzzle { pub readonly question: Question, pub readonly machine: Machine }
   claim can_be_entered(@question, @question.answer(@machine.stages))
   claim if @question == :meeting { @machine.stages[@machine.stages.size - 1].link == :mesh }
-  claim tooth_count(@machine.stages) > teeth_per_second * seconds_for(@question, @machine.stages)
+  claim tooth_count(@machine.stages) > teeth_per_second * own_seconds(@question, @machine.stages)
 
 // This is none if the question wouldn't be a fair one to ask of this machine.
 pub fn Puzzle.of(question: Question, take machine: Machine) -> Puzzle? {
@@ -48,7 +48,7 @@ pub fn Puzzle.answer(self) -> Ratio {
   @question.answer(@machine.stages)
 }
 
-pub fn Puzzle.seconds(self) -> Int { seconds_for(@question, @machine.stages) }
+pub fn Puzzle.seconds(self) -> Int { own_seconds(@question, @machine.stages) }
 
 pub spec fn Puzzle.can_be_counted_in(self, seconds: Int) -> Bool {
   tooth_count(@machine.stages) <= 4 * seconds
@@ -63,7 +63,7 @@ pub fn is_fair(question: Question, stages: [Stage]) -> Bool {
   last = stages.last() else return false
   (question == :travel or last.link == :mesh)
     and can_be_entered(question, question.answer(stages))
-    and tooth_count(stages) > teeth_per_second * seconds_for(question, stages)
+    and tooth_count(stages) > teeth_per_second * own_seconds(question, stages)
 }
 
 // A travel is at least a quarter of a turn, and stops half a turn short of the dial's end, so that
@@ -76,7 +76,8 @@ fn can_be_entered(question: Question, answer: Ratio) -> Bool {
   }
 }
 
-fn seconds_for(question: Question, stages: [Stage]) -> Int {
+// A round's time, before any is carried into it.
+fn own_seconds(question: Question, stages: [Stage]) -> Int {
   (if question == :meeting { 11 } else { 8 }) + 4 * stages.size
 }
 

@@ -14,7 +14,7 @@ test "a meeting is between two gears, after 2 to 12 whole turns" {
 }
 
 test "a train whose teeth could be counted in time isn't asked about" {
-  expect seconds_for(:travel, [mesh(18, 30)]) == 12
+  expect own_seconds(:travel, [mesh(18, 30)]) == 12
   expect not is_fair(:travel, [mesh(18, 30)]) and is_fair(:travel, [mesh(18, 32)])
   expect tooth_count([mesh(20, 48), mesh(48, 30), belt(10, 15)]) == 75
   expect not is_fair(:travel, [])

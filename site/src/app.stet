@@ -1,16 +1,16 @@
 import storage
 import widgets/dialog
 import widgets/tooltips
-import ./asking { Asking }
 import ./drilling { Drilling }
 import ./game
 import ./kept_book
 import ./kept_shift
 import ./masthead { Masthead }
-import ./revealing { Revealing }
+import ./rounds { Rounds }
+import ./showing
 import ./slip_book { SlipBook }
 import ./sound { Speaker, WebAudio }
-import ./study
+import ./step { Step }
 import ./summary { Summary }
 import ./welcome { Welcome }
 
@@ -25,42 +25,28 @@ live other_tabs = storage.watch(kept_shift.key, on.outside_change: game.give_way
 
 view Page() {
   // Keys are heard out here, so that they work wherever the focus is.
-  <div
-    class="workshop light"
-    on.keydown={if study.drill is none { game.press(event) } else { study.press(event) }}
-  >
+  <div class="workshop light" on.keydown={showing.press(event)}>
     <Masthead/>
-    if study.drill is some(drill) {
-      <Drilling drill={drill}/>
-    } else if study.is_book_open {
-      <SlipBook book={kept_book.latest}/>
-    } else {
-      <Playing/>
+    match showing.screen {
+      :welcome => <Welcome/>
+      :shift(step) => <Playing step={step}/>
+      :slip_book => <SlipBook book={kept_book.latest}/>
+      :drill(drill, step) => <Drilling drill={drill} step={step}/>
     }
     <dialog.ConfirmDialog/>
     <tooltips.Tooltips/>
   </div>
 }
 
-view Playing() {
-  match game.screen {
-    :summary => <Summary shift={game.shift}/>
-    :welcome => <Welcome/>
-    :asking(round) => <Asking
-      key={round.topic}
-      round={round}
-      notches={game.notches}
-      timer={if game.shift.is_timed { game.timer } else { none }}
-      on.choose={game.set_notches(value)}
-      on.answer={game.answer()}
-      on.tick={game.tick(value)}
-    />
-    :revealing(attempt) => <Revealing
-      key={attempt.round.topic}
-      attempt={attempt}
-      onward={if game.shift.is_over() { "See the day book" } else { "Next round" }}
-      on.verdict={game.show_verdict()}
-      on.leave={game.go_on()}
-    />
-  }
+view Playing(step: Step) {
+  <Rounds
+    step={step}
+    is_over={game.shift.is_over()}
+    to_ending="See the day book"
+    timer={if game.shift.is_timed { game.timer } else { none }}
+    on.move={game.make(value)}
+    on.tick={game.tick(value)}
+  >
+    <Summary shift={game.shift}/>
+  </Rounds>
 }

@@ -1,32 +1,22 @@
 // A drill's screens: its rounds, which are a shift's without the clock, and its end.
-import ./asking { Asking }
 import ./drill { Drill }
 import ./finding
-import ./revealing { Revealing }
+import ./rounds { Rounds }
 import ./slip_sketch { SlipSketch }
+import ./step { Step }
 import ./study
 import ./topic { drill_length }
 
-pub view Drilling(drill: Drill) {
-  match study.step {
-    :asking(round) => <Asking
-      key={round.topic}
-      round={round}
-      notches={study.notches}
-      timer={none}
-      on.choose={study.set_notches(value)}
-      on.answer={study.answer()}
-    />
-    :revealing(attempt) => <Revealing
-      key={attempt.round.topic}
-      attempt={attempt}
-      remark={finding.about_trap(drill, attempt)}
-      onward={if drill.is_over() { "See how you did" } else { "Next round" }}
-      on.verdict={study.show_verdict()}
-      on.leave={study.go_on()}
-    />
-    :ended => <Ending drill={drill}/>
-  }
+pub view Drilling(drill: Drill, step: Step) {
+  <Rounds
+    step={step}
+    is_over={drill.is_over()}
+    to_ending="See how you did"
+    remark={if step is :revealing(attempt, _) { finding.about_trap(drill, attempt) } else { none }}
+    on.move={study.make(value)}
+  >
+    <Ending drill={drill}/>
+  </Rounds>
 }
 
 view Ending(drill: Drill) {

@@ -1,8 +1,13 @@
 // The keys that make a guess. The arrows move it, and Enter gives it.
 import ./entry
 import ./puzzle { Question }
+import ./step { Move, Step }
 
-pub type Move = choose(notches: Int) | give
+// Only a round that's being asked takes keys.
+pub fn move_in(step: Step, event: KeyEvent) -> Move? {
+  :asking(round, notches) = step else return none
+  take_move(event, round.puzzle.question, notches)
+}
 
 // A key that makes a move is kept from doing anything else.
 pub fn take_move(event: KeyEvent, question: Question, notches: Int) -> Move? {

@@ -3,6 +3,7 @@ import icons { Icon }
 import ./game
 import ./leaving { LeaveQuestion }
 import ./shift { Attempt, round_count }
+import ./showing
 import ./sound
 import ./study
 import ./topic { drill_length }
@@ -14,18 +15,21 @@ pub view Masthead() {
   // the Enter which follows it turns the crank.
   fn press(event: KeyEvent) {
     if event.key == "Enter" { event.stop_propagation() }
-    is_asking = game.screen is :asking(_) or study.is_asking
-    if event.key.starts_with("Arrow") and is_asking { Window.focus("round") }
+    if event.key.starts_with("Arrow") and showing.is_round_asked { Window.focus("round") }
   }
 
   <header on.keydown={press(event)}>
     <h1>"Where the Chalk Marks Meet"</h1>
-    if study.drill is some(drill) {
-      <Progress judged={drill.attempts[..study.judged_count]} rounds={drill_length}/>
-      <HouseButton on.press={study.leave_drill()}/>
-    } else if game.screen is not :welcome and not study.is_book_open {
-      <Progress judged={game.shift.attempts[..game.judged_count]} rounds={round_count}/>
-      <LeaveShift/>
+    match showing.screen {
+      :shift(step) => {
+        <Progress judged={step.judged(game.shift.attempts)} rounds={round_count}/>
+        <LeaveShift/>
+      }
+      :drill(drill, step) => {
+        <Progress judged={step.judged(drill.attempts)} rounds={drill_length}/>
+        <HouseButton on.press={study.leave_drill()}/>
+      }
+      :welcome | :slip_book => {}
     }
     <button
       class="ghost icon"
@@ -40,18 +44,18 @@ pub view Masthead() {
 
 // Its question goes when the shift does, as when another tab takes it.
 view LeaveShift() {
-  var is_asking = false
+  var is_confirming = false
 
   fn ask_to_leave() {
-    has_progress = not game.shift.attempts.is_empty() and game.screen is not :summary
-    if has_progress { @is_asking = true } else { game.leave() }
+    has_progress = not game.shift.attempts.is_empty() and game.step is not some(:ended)
+    if has_progress { @is_confirming = true } else { game.leave() }
   }
 
   <HouseButton on.press={ask_to_leave()}/>
-  if @is_asking {
+  if @is_confirming {
     <LeaveQuestion
       is_over={game.shift.is_over()}
-      on.stay={@is_asking = false}
+      on.stay={@is_confirming = false}
       on.leave={game.leave()}
     />
   }

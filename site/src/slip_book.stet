@@ -15,7 +15,7 @@ pub view SlipBook(book: Book) {
         <h2>"Your slips"</h2>
         <button on.click={study.close_book()}>
           <Icon name={icons.arrow_left}/>
-          if game.screen is :summary { "Back to the day book" } else { "Back to the start" }
+          if game.step is some(:ended) { "Back to the day book" } else { "Back to the start" }
         </button>
       </header>
       <p class="extent">

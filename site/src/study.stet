@@ -3,34 +3,22 @@
 import widgets/dialog
 import ./blame { Slip }
 import ./drill { Drill, deal, last_drill }
-import ./entry
 import ./game
 import ./kept_book
-import ./keys
-import ./shift { Attempt, Round }
+import ./step { Move, Step }
 
-pub type Step = asking(Round) | revealing(Attempt) | ended
+// A drill takes the book's place. It isn't kept.
+pub type Desk = closed | book | drill(Drill, Step)
 
-pub var is_book_open = false
-
-// A drill is drawn in place of the book. It isn't kept.
-pub var drill: Drill? = none
-pub var step = Step.ended
+pub var desk = Desk.closed
 var drill_number = 0
-
-// The guess that's being made, and how many of the drill's attempts have had their verdict shown.
-pub var notches = 0
-pub var judged_count = 0
-
-pub live is_asking = @drill is not none and @step is :asking(_)
 
 pub fn open_book() {
   kept_book.read_again()
-  @drill = none
-  @is_book_open = true
+  @desk = :book
 }
 
-pub fn close_book() { @is_book_open = false }
+pub fn close_book() { @desk = :closed }
 
 pub action ask_to_clear() {
   skip if running
@@ -51,48 +39,42 @@ pub fn start_drill(slip: Slip) {
 
   // Any drill may come next but the last one.
   @drill_number = 1 + (@drill_number + Random.below(last_drill - 1)) % last_drill
-  @drill = deal(slip, @drill_number)
-  @judged_count = 0
-  go_on()
+  dealt = deal(slip, @drill_number)
+  @desk = :drill(dealt, Step.opening(dealt.next_round()))
 }
 
-pub fn go_on() {
-  claim never uses Storage.set
-
-  @notches = 0
-  @step = if @drill?.next_round() is some(round) { :asking(round) } else { :ended }
-}
-
-pub fn set_notches(chosen: Int) { @notches = chosen }
-
-pub fn press(event: KeyEvent) {
-  claim never uses Storage.set except [kept_book.note_drill]
-
-  if not @is_asking { return }
-  move = keys.take_move(event, :travel, @notches) else return
-  match move {
-    :choose(chosen) => set_notches(chosen)
-    :give => answer()
-  }
-}
-
-pub fn answer() {
+pub fn make(move: Move) {
   // A drill saves nothing but its result.
   claim never uses Storage.set except [kept_book.note_drill]
 
-  :asking(round) = @step else return
-  guess = entry.guess_of(:travel, @notches) else return
-  if edit @drill is some(playing) { playing.record(guess) }
-  @step = :revealing(Attempt { round, guess })
-  if @drill is some(played) and played.is_over() { kept_book.note_drill(played) }
+  match move {
+    :choose(notches) => if edit @desk is :drill(_, step) { step.choose(notches) }
+    :give => answer()
+    :judge => if edit @desk is :drill(_, step) { step.judge() }
+    :go_on => go_on()
+  }
 }
 
-pub fn show_verdict() { @judged_count = @drill?.attempts.size else 0 }
+fn go_on() {
+  claim never uses Storage.set
+
+  if edit @desk is :drill(drill, step) { step = Step.opening(drill.next_round()) }
+}
+
+// A drill has no clock, so its rounds can't end without a guess.
+fn answer() {
+  claim never uses Storage.set except [kept_book.note_drill]
+
+  :drill(drill, step) = @desk else return
+  var (played, next) = (copy drill, copy step)
+  played.record(next.give()?.guess else return)
+  @desk = :drill(played, next)
+  if played.is_over() { kept_book.note_drill(played) }
+}
 
 pub fn leave_drill() {
   claim never uses Storage.set
 
-  @drill = none
-  @is_book_open = false
-  game.step_aside()
+  @desk = :closed
+  game.set_aside()
 }

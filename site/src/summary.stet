@@ -64,7 +64,7 @@ pub view Summary(shift: Shift) {
     </section>
     <section class="ticket rounds">
       <hgroup><h2>"The day book"</h2><p>"Choose a round to run its machine again."</p></hgroup>
-      <Rounds attempts={shift.attempts}/>
+      <DayBook attempts={shift.attempts}/>
     </section>
   </main>
 }
@@ -79,7 +79,7 @@ view Medal(total: Int) {
   </div>
 }
 
-view Rounds(attempts: List<Attempt>) {
+view DayBook(attempts: List<Attempt>) {
   live columns = [
     data_table.column("title", "Round", sortable: false),
     data_table.column("guess", "You said", sortable: false, numeric: true, cell_class: "guess"),

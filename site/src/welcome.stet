@@ -18,21 +18,21 @@ pub view Welcome() {
   live showpiece = Scene.of(generator.showpiece)
   live is_kept = kept_shift.latest is not none
   var turns = 1.0
-  var is_asking = false
+  var is_confirming = false
   var wants_clock = true
 
   fn ask_to_start(is_timed: Bool = true) {
     game.give_way_to_other_tabs()
     @wants_clock = is_timed
     if kept_shift.latest is some(kept) and kept.is_under_way() {
-      @is_asking = true
+      @is_confirming = true
     } else {
       start()
     }
   }
 
   fn start() {
-    @is_asking = false
+    @is_confirming = false
     game.start(is_timed: @wants_clock)
   }
 
@@ -90,7 +90,7 @@ pub view Welcome() {
       </footer>
     </section>
   </main>
-  if @is_asking {
-    <LeaveQuestion is_over={false} on.stay={@is_asking = false} on.leave={start()}/>
+  if @is_confirming {
+    <LeaveQuestion is_over={false} on.stay={@is_confirming = false} on.leave={start()}/>
   }
 }

@@ -19,6 +19,8 @@
   --green-ink: #2c6134;
   --ticket-padding: 1.4rem;
   --rule: #d3c3a0;
+  --plain-button: #e5d6b2;
+  --plain-button-hover: #dbc99e;
 }
 
 /* A walnut bench under a lamp. */
@@ -126,8 +128,8 @@ main {
 .ticket h2 { font-size: 1.6rem; font-weight: 600; line-height: 1.15; }
 
 .ticket > footer button { min-height: 2.7rem; font-size: 1.05rem; }
-.ticket > footer button:not(.primary) { background: #e5d6b2; color: var(--ink); }
-.ticket > footer button:not(.primary):hover { background: #dbc99e; }
+.ticket > footer button:not(.primary) { background: var(--plain-button); color: var(--ink); }
+.ticket > footer button:not(.primary):hover { background: var(--plain-button-hover); }
 
 .eyebrow {
   color: var(--faded-ink);
@@ -150,36 +152,7 @@ main {
 }
 
 dialog { background: var(--paper); color: var(--ink); }
-dialog button:not(.primary, .danger) { background: #e5d6b2; }
-
-/* Tables are ruled straight onto the paper. */
-.ledger { border: 0; border-radius: 0; background: none; box-shadow: none; }
-.ledger tr { --row-background: transparent; }
-.ledger table { font-size: 0.98rem; background: none; }
-.ledger :is(th, td) { height: auto; padding: 0.25rem 0.35rem; border-color: var(--rule); }
-.ledger th { background: none; color: var(--faded-ink); font-size: 0.78rem; font-weight: 400; letter-spacing: 0.1em; text-transform: uppercase; }
-.ledger tr:has(.blamed) td { background: rgb(200 60 30 / 0.1); }
-.ledger .stage-ratio { font-weight: 700; }
-
-/* A data table reaches a little past its box, which is more than a narrow ticket has to spare. */
-.day-book { margin-inline: 0; padding-inline: 0; }
-.day-book td { padding-block: 0.45rem; }
-.day-book :is(th, td, button) { white-space: normal; }
-.day-book td.guess { color: var(--blue-ink); }
-.day-book tr > :nth-child(4) { padding-left: 1.4rem; }
-.day-book td.earned { font-weight: 700; }
-
-@media (max-width: 40rem) {
-  .day-book tr > :nth-child(4) { display: none; }
-  .ledger th { letter-spacing: 0; }
-}
-
-/* The titles wrap before a guess does. In a wide typeface, they may have to break a word. */
-@media (max-width: 24rem) {
-  .day-book :is(th, td) { padding-inline: 0.2rem; }
-  .day-book td.guess { width: 3.8rem; }
-  .day-book button { overflow-wrap: anywhere; }
-}
+dialog button:not(.primary, .danger) { background: var(--plain-button); }
 
 /* The look fills a slider up to its thumb, which would mislead on one that starts in the middle. */
 main input[type="range"] {

@@ -11,6 +11,9 @@
   .tag { scale: 1.35; }
 }
 
+.stages :global(tr:has(.blamed) td) { background: rgb(200 60 30 / 0.1); }
+.stages :global(.stage-ratio) { font-weight: 700; }
+
 .stage {
   display: grid;
   grid-template-columns: 1.45rem auto;

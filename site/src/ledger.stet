@@ -1,6 +1,7 @@
 // Each stage's ratio, as a tag on the slate and as a line on the ticket.
 import fields
 import extra/data_table
+import ./ruled_table { RuledTable }
 import ./scene { Scene }
 import ./tag_spots
 import ./train { Stage }
@@ -55,7 +56,7 @@ pub view Ledger(stages: List<Stage>, shown: Int, blamed: Int?) {
   ]
   live table = data_table.table(@lines, line => "{line.number}", @columns)
 
-  <data_table.Table table={@table} label="Stages" class="ledger" cards={false}>
+  <RuledTable table={@table} label="Stages" class="stages">
     view cell(line, field) {
       if field == "name" {
         <div class="stage" class.blamed={blamed == line.number - 1}>
@@ -67,5 +68,5 @@ pub view Ledger(stages: List<Stage>, shown: Int, blamed: Int?) {
         "{@table.cell_text(line, field)}"
       }
     }
-  </data_table.Table>
+  </RuledTable>
 }

@@ -1,7 +1,7 @@
 main { grid-template: minmax(0, auto) / minmax(0, 46rem); place-content: safe center; }
 .ticket { padding-bottom: var(--ticket-padding); outline: none; }
-button { flex: none; background: #e5d6b2; color: var(--ink); }
-button:hover { background: #dbc99e; }
+button { flex: none; background: var(--plain-button); color: var(--ink); }
+button:hover { background: var(--plain-button-hover); }
 .clear { align-self: start; }
 
 .extent, .advice { color: var(--faded-ink); font-size: 0.95rem; line-height: 1.3; }

@@ -8,6 +8,7 @@ import ./kept_book
 import ./outlines
 import ./puzzle { Question }
 import ./ratio { Ratio }
+import ./ruled_table { RuledTable }
 import ./scoring
 import ./shift { Attempt, Shift, perfect_total }
 import ./study
@@ -89,7 +90,7 @@ view DayBook(attempts: List<Attempt>) {
   ]
   live table = data_table.table(attempts.map(line_for), line => line.title, @columns)
 
-  <data_table.Table table={@table} label="Rounds" class="ledger day-book" cards={false}>
+  <RuledTable table={@table} label="Rounds" class="day-book">
     view cell(line, field) {
       if field == "title" {
         <button class="link" on.click={game.look_back(line.index)}>{line.title}</button>
@@ -97,7 +98,7 @@ view DayBook(attempts: List<Attempt>) {
         "{@table.cell_text(line, field)}"
       }
     }
-  </data_table.Table>
+  </RuledTable>
 }
 
 view Share(shift: Shift) {

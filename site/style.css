@@ -202,30 +202,18 @@ main input[type="range"]::-moz-range-thumb {
   .ticket h2 { font-size: 1.25rem; }
 }
 
-/* Large text on a phone. A query's rem is the browser's text size. With the ordinary 16 pixels, no
-   phone is narrow enough for the first of these, and nothing can meet the second. */
+/* Large text on a phone. A query can't ask how large the browser's text is, but its rem is that
+   size. With the ordinary 16 pixels, 20rem is 320 pixels and 40rem is 640. A max-width or a
+   max-height includes its limit, so 19.9rem and 39.9rem mean "under 20rem" and "under 40rem".
+   - No phone is under 320 pixels wide, so one that's under 20rem wide has large text.
+   - A window that's 640 pixels high or more is only under 40rem high if a rem is over 16 pixels.
+     This catches text that's just a little larger, in a window as narrow as a phone's.
+   A window that's 40rem high has room enough as it is, so neither takes it in.
+   asking.css and masthead.css have this query too, and the three have to stay the same. */
 @media (max-width: 19.9rem) and (max-height: 39.9rem) and (orientation: portrait),
   (max-width: 26rem) and (min-height: 640px) and (max-height: 39.9rem) {
   .workshop:has(.progress) { --ticket-padding: 12px; --slate-height: 36dvh; min-height: 0; }
   .eyebrow { font-size: max(12.5px, 0.65rem); letter-spacing: 0; }
-
-  /* The title gives way to the score, and only a screen reader has it. */
-  .workshop > header:has(.progress) h1 { position: absolute; clip-path: inset(50%); }
-  .workshop > header .progress { margin-left: auto; }
-
-  /* The question stays large, and the machine takes the room that the ticket leaves. */
-  #round { display: flex; flex-direction: column; gap: 8px; }
-  #round .slate { flex: 1 1 0; min-height: 160px; }
-  #round :is(.ledge, .tip) { display: none; }
-  #round .ticket { flex: 0 1 auto; gap: 6px; }
-  #round :is(h2, .prompt, .readout, button) { font-size: max(17px, 0.85rem); line-height: 1.2; }
-  #round :is(.carried, .scale) { font-size: max(13px, 0.65rem); }
-  #round .countdown { width: 54px; }
-  #round .countdown span { font-size: 21px; }
-  #round :is(footer, .turn-picker) { gap: 5px; }
-  #round .turn-picker label { height: 40px; font-size: max(18px, 0.95rem); }
-  #round input[type="range"] { height: 36px; }
-  #round button { min-height: 46px; }
 }
 
 /* A phone on its side. */

@@ -1,4 +1,5 @@
-.countdown { position: relative; flex: none; width: 3.7rem; color: var(--ink); }
+/* The clock's two sizes are among the round's, in asking.css. */
+.countdown { position: relative; flex: none; width: var(--clock-width); color: var(--ink); }
 .hurry { color: #c0270f; }
 svg { display: block; width: 100%; }
 .case { fill: #c2943a; stroke: #6b4716; stroke-width: 0.8; }
@@ -10,12 +11,7 @@ span {
   inset: 10% 0 0;
   display: grid;
   place-items: center;
-  font-size: 1.3rem;
+  font-size: var(--clock-type);
   font-weight: 700;
   font-variant-numeric: tabular-nums lining-nums;
-}
-
-@media (max-width: 52rem) {
-  .countdown { width: 3rem; }
-  span { font-size: 1.1rem; }
 }

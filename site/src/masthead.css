@@ -22,3 +22,11 @@ button:focus-visible { outline-color: var(--brass); }
   .pip { width: 0.5rem; height: 0.5rem; border-width: 1px; }
   .score { font-size: 0.85rem; }
 }
+
+/* Large text on a phone, by the query that style.css explains. The title gives way to the score, and
+   only a screen reader has it. */
+@media (max-width: 19.9rem) and (max-height: 39.9rem) and (orientation: portrait),
+  (max-width: 26rem) and (min-height: 640px) and (max-height: 39.9rem) {
+  header:has(.progress) h1 { position: absolute; clip-path: inset(50%); }
+  .progress { margin-left: auto; }
+}

@@ -21,6 +21,26 @@ test "a link names a bench, and one that makes no sense is ignored" {
   expect text_of(tab, ".eyebrow") == "Round 1 of 10"
 }
 
+test "README.md's first round goes as it says" {
+  tab = start_shift(button: "Practice without the clock")
+  is_reversed = each(true, false)
+  (downs, rights) = if is_reversed { (6, 0) } else { (3, 4) }
+  for key in List.filled(downs, "down") + List.filled(rights, "right") { tab.press(key) }
+  expect text_of(tab, ".readout")
+    == "{if is_reversed { "1.5" } else { "0.67" }} turns counterclockwise"
+  tab.press("enter")
+  wait(5s)
+  expect text_of(tab, ".actual, .ledger small")
+    == "0.67 turns counterclockwise | 20 drives 30, reverses"
+  expect text_of(tab, ".verdict, .points, .finding")
+    == if is_reversed {
+      "Too many turns | +0 points | You may have reversed the ratio of stage 1, reading ×2/3 as ×3/2."
+        + " Read that way, it comes to 1.5 turns counterclockwise."
+    } else {
+      "Spot on | +100 points"
+    }
+}
+
 test "the score at the top waits for the verdict" {
   tab = start_shift()
   tab.type("Your guess", "-50")
